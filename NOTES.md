@@ -1,0 +1,15 @@
+# Notes
+
+## Open questions
+- **What does "best separate" mean?** The spec gives no measure. We use the share of the failures that a combination selects, less the share of the passes. So a rare failure isn't drowned by many passes. It makes no allowance for chance, so read the counts when there are few runs.
+- **Should a combination that only narrows a better one be left out too?** The spec omits one when a simpler one selects *exactly* the same runs, and we omit no others. So the true cause plus an irrelevant setting may be listed, below the true cause.
+- **Who registers a machine?** We have a maintainer do it and hand the volunteer its token, so that strangers can't skew the results.
+
+## What must always hold
+1. Every count that I'm shown equals the number of distinct runs that I can list for it, even if more runs arrive before I look.
+2. A result that a machine sends twice is one run, and a run that's been accepted is never changed or lost.
+3. A setting that a run didn't record never counts as a match.
+4. I'm never shown a combination when a simpler one within it selects exactly the same runs.
+5. No combination that's left out of a report separates failures from passes better than one that's in it, unless rule 4 omits it.
+6. A machine is suggested for telling two explanations apart exactly when it's registered and able to try a run that does.
+7. A machine can only speak for itself, and only maintainers see the results.
