@@ -1,13 +1,20 @@
 // Maintainers register machines and other maintainers, and hand out their tokens.
 import json { Json }
+import sql { Row }
 import server/auth
-import server/db { Tx }
+import server/db { Page, Tx }
 import server/http
+import server/owned
 import server/row
 import server/verbs { Verbs }
 import ./access { Maintainer, Role }
 
-pub fn add_routes(edit router: http.Router<Text>) { router.change("POST /accounts", add_account) }
+pub fn add_routes(edit router: http.Router<Text>) {
+  router.change("POST /accounts", add_account)
+  router.read("GET /accounts", list_accounts)
+  router.change("POST /accounts/:id/token", replace_token)
+  router.change("DELETE /accounts/:id/token", revoke_token)
+}
 
 type AccountName = Text where 1 <= it.char_count() <= 100
 
@@ -21,4 +28,27 @@ fn add_account(maintainer: Maintainer, edit tx: Tx, new: NewAccount) -> http.Res
     """))
 
   http.json(201, json.object().put("id", id).finish()).with_token("token", token)
+}
+
+data Account is Json, Row { id: Int, name: Text, role: Role, has_token: Bool }
+
+fn list_accounts(maintainer: Maintainer, paging: owned.Wanted<100>) -> Page<Account> {
+  rows: sql.Rows<Account> = """
+    select id, name, role, token_hash is not null as has_token from {access.accounts(maintainer)}
+    """
+  db.page<Account>(rows, "id", paging.page())
+}
+
+// The account's last token stops working.
+fn replace_token(maintainer: Maintainer, edit tx: Tx, id: Int) -> http.Response {
+  token = auth.new_token()
+  tx.must_change(
+    "update {access.accounts(maintainer)} set token_hash = {token.hash} where id = {id}"
+  )
+  http.json_with_token(201, "token", token)
+}
+
+// This is how a machine is retired. The account stays, since its runs name it.
+fn revoke_token(maintainer: Maintainer, edit tx: Tx, id: Int) {
+  tx.must_change("update {access.accounts(maintainer)} set token_hash = null where id = {id}")
 }

@@ -37,3 +37,18 @@ test "only maintainers register accounts" {
     expect with_token("guess", "no such token").post("/accounts", body).status() == 401
   })
 }
+
+test "a token stops working when it's replaced or revoked" {
+  with_server(() => {
+    first = register("ann", :maintainer)
+    second = with_token("ann", admin().post("/accounts/2/token", "").text_at("token"))
+    expect first.get("/accounts").status() == 401
+    expect second.get("/accounts").json_at("items.1")
+      == `{"id":2,"name":"ann","role":"maintainer","has_token":true}`
+
+    expect admin().delete("/accounts/2/token").status() == 204
+    expect second.get("/accounts").status() == 401
+    expect admin().get("/accounts").json_at("items.1.has_token") == "false"
+    expect admin().delete("/accounts/3/token").status() == 404
+  })
+}
