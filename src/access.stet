@@ -1,12 +1,15 @@
 // Who is calling, and which rows they may reach. A statement takes each table from one of these
 // functions, so a handler can't forget the rule.
 
+import error
 import json { Json }
 import keys
 import sql { Row }
 import server/auth
-import server/http { Staff }
+import server/http { SignedIn, Staff }
+import server/rate
 import server/tables
+import server/verbs
 
 // ## Callers
 
@@ -16,6 +19,22 @@ pub Role is Json
 pub Role is Row
 
 pub type Maintainer = Staff<Text>
+
+pub check Machine { owner: auth.Owner }
+
+// This bounds how fast one volunteer can fill the database.
+const machine_rate = rate.Rate { name: "machine", n: 200_000, per: 24h }
+
+pub Machine is verbs.Caller<Text> {
+  checks = ["machine"]
+
+  fn enter(by: SignedIn<Text>, _request: http.Request) { rate.enforce(machine_rate, by.id) }
+
+  fn admit(take by: SignedIn<Text>, _given: (), edit _tx: verbs.NoDatabase) -> Machine {
+    if by.role != Int(Role.machine) { fail error.forbidden("Only a machine can do that.") }
+    Machine { owner: by.owner() }
+  }
+}
 
 // The first migration adds this account, which is a maintainer's.
 const admin_id: Str = "1"
@@ -50,3 +69,22 @@ Accounts is tables.OfMember {
 pub fn accounts(maintainer: Maintainer) -> sql.Writable<Accounts, sql.Everyone> {
   Accounts.whole().for_staff(maintainer)
 }
+
+pub type Tests {}
+
+Tests is tables.Shared {
+  name = "test"
+  fixed = ["name"]
+}
+
+// A machine adds a test by naming it in a run.
+pub fn tests_to_add_to(_machine: Machine) -> sql.Writable<Tests, sql.Everyone> { Tests.rows() }
+
+pub type Runs {}
+
+Runs is tables.OfMember {
+  name = "run"
+  member_column = "machine_id"
+}
+
+pub fn own_runs(machine: Machine) -> sql.Writable<Runs> { Runs.writable(machine.owner) }

@@ -1,5 +1,6 @@
 // The tables. Every statement in the program is checked against them.
 import server/db
+import server/db_rules
 
 pub type Migrations {}
 
@@ -20,5 +21,28 @@ pub Migrations is db.Schema {
         insert into account (name, role) values ('admin', 'maintainer')
         """,
     ),
+    db.step(
+      "create_run",
+      """
+        create table test (
+          id bigserial primary key,
+          name text not null unique,
+          run_count bigint not null default 0);
+        create table run (
+          test_id bigint not null references test,
+          number bigint not null check (number >= 1),
+          machine_id bigint not null references account,
+          key text not null,
+          outcome text not null check (outcome in ('pass', 'fail')),
+          settings jsonb not null,
+          received_at timestamptz not null default now(),
+          primary key (test_id, number),
+          constraint stored_once unique (machine_id, test_id, key))
+        """,
+    ),
+
+    // A count can be listed later only because the runs behind it stay as they were.
+    db_rules.on_update("run_is_never_changed", "run", "false"),
+    db_rules.on_delete("run_is_never_deleted", "run", "false"),
   ]
 }

@@ -1,9 +1,11 @@
 // These tests run the real server beside an empty database, on a simulated network and clock.
 import json
 import keys { FakeKeys }
+import tasks
 import server/db { Schema }
-import server/scenarios { TestClient, anonymous, as_user }
+import server/scenarios { Reply, TestClient, anonymous, as_user, kill, start }
 import server/test_db
+import ./samples { settings_of }
 
 with scenarios
 
@@ -24,6 +26,13 @@ fn admin() -> TestClient { with_token("admin", admin_token) }
 fn register(name: Str, role: Role = :machine) -> TestClient {
   body = json.object().put("name", name).put("role", role).finish()
   with_token(name, admin().post("/accounts", body).text_at("token"))
+}
+
+// `run` is a line such as "fail cpu=arm size=4096".
+fn submit(machine: TestClient, key: Str, run: Str, test_name: Str = "generic/475") -> Reply {
+  (outcome, settings) = run.cut(' ')
+  body = json.object().put("test", test_name).put("key", key).put("outcome", outcome)
+  machine.post("/runs", body.put("settings", settings_of(settings else "")).finish())
 }
 
 // ## Accounts
@@ -50,5 +59,84 @@ test "a token stops working when it's replaced or revoked" {
     expect second.get("/accounts").status() == 401
     expect admin().get("/accounts").json_at("items.1.has_token") == "false"
     expect admin().delete("/accounts/3/token").status() == 404
+  })
+}
+
+// ## Submitting runs
+
+test "only a machine submits runs" {
+  with_server(() => {
+    expect submit(register("rig"), "a", "pass").status() == 201
+    expect submit(admin(), "a", "pass").status() == 403
+    expect submit(anonymous(), "a", "pass").status() == 401
+  })
+}
+
+test "a result that's sent again is the same run, and can't be changed" {
+  with_server(() => {
+    rig = register("rig")
+    expect submit(rig, "a", "fail cpu=arm size=4096").body == `{"number":1}`
+    kill()
+    start([])
+
+    again = submit(rig, "a", "fail size=4096 cpu=arm")
+    expect again.status() == 200 and again.int_at("number") == 1
+    expect submit(rig, "a", "pass cpu=arm size=4096").text_at("code") == "key_reused"
+    expect submit(rig, "a", "fail cpu=arm").status() == 409
+    expect submit(rig, "b", "fail cpu=arm size=4096").int_at("number") == 2
+  })
+}
+
+test "a key belongs to one machine and one test" {
+  with_server(() => {
+    (rig, pi) = (register("rig"), register("pi"))
+    expect submit(rig, "a", "pass").int_at("number") == 1
+    expect submit(pi, "a", "fail").int_at("number") == 2
+    expect submit(rig, "a", "fail", "generic/001").int_at("number") == 1
+  })
+}
+
+test "runs that arrive at once get a number each, and twins share one" {
+  with_server(() => {
+    machines = [register("rig"), register("pi")]
+    replies =
+      simulate(only: [], () => tasks.map_index(4, i => submit(machines[i % 2], "a", "pass")))
+    expect replies.map(reply => reply.status()).sorted() == [200, 200, 201, 201]
+    numbers = replies.map(reply => reply.int_at("number"))
+    expect numbers == [1, 2, 1, 2] or numbers == [2, 1, 2, 1]
+  })
+}
+
+test "a retry after a fault doesn't count a run twice or skip a number" {
+  with_server(() => {
+    rig = register("rig")
+    _ = simulate(only: [:lost_reply], () => submit(rig, "a", "fail cpu=arm"))
+    expect submit(rig, "a", "fail cpu=arm").int_at("number") == 1
+    expect submit(rig, "b", "fail cpu=arm").int_at("number") == 2
+  })
+}
+
+test "a malformed run is refused" {
+  with_server(() => {
+    rig = register("rig")
+    for settings in [
+      `{"cpu":""}`,
+      `{"cpu":null}`,
+      `{"size":4096}`,
+      `{"a=b":"c"}`,
+      `{"cpu":"a\u0000"}`,
+      `{"cpu":"arm","cpu":"x86"}`,
+    ] {
+      body = `{"test":"t","key":"a","outcome":"pass","settings":` + settings + "}"
+      expect rig.post("/runs", body).status() == 400
+    }
+
+    expect submit(rig, "a", "skip").status() == 400
+    expect submit(rig, "", "pass").status() == 400
+    expect submit(rig, "a", "pass", "").status() == 400
+
+    most = List.filled_by(64, i => "s{i}=on").join(" ")
+    expect submit(rig, "a", "pass {most} extra=on").status() == 400
+    expect submit(rig, "a", "pass {most}").int_at("number") == 1
   })
 }

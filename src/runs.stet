@@ -1,0 +1,83 @@
+// Runs, their settings, and what it means for a combination of settings to select a run.
+import json { Json }
+import sql { Row }
+
+pub type TestName = Text where 1 <= it.size <= 200, "must be 1 to 200 bytes"
+
+const name_bytes = ascii_set_where(c => c is 'a'..='z' | 'A'..='Z' | '0'..='9' | '_' | '-' | '.')
+
+pub type Name = Text
+  where 1 <= it.size <= 64 and it.bytes.all(c => name_bytes.has(c)),
+    "must be 1 to 64 letters, digits, dots, hyphens or underscores"
+
+// It can't be empty, or runs that didn't know a setting would seem to agree on it.
+pub type Value = Text where 1 <= it.size <= 128, "must be 1 to 128 bytes"
+
+// What a run recorded, or a combination to look for in runs.
+pub type Settings = Map<Name, Value>
+
+pub const max_settings = 64
+
+pub type Outcome = pass | fail
+pub Outcome is Json
+pub Outcome is Row
+
+// A test's runs are numbered from 1, in the order that they were accepted.
+pub data Run { number: Int, outcome: Outcome, settings: Settings }
+
+pub spec fn is_within(part: Settings, whole: Settings) -> Bool {
+  every name, value in part { whole.get(name) == value }
+}
+
+pub fn Run.matches(self, combination: Settings) -> Bool {
+  claim result == is_within(combination, @settings)
+
+  // An unrecorded setting never counts as a match.
+  claim every name, _ in combination {
+    if not @settings.has(name) { not result }
+  }
+
+  combination.all((name, value) => @settings.get(name) == value)
+}
+
+pub fn count(runs: [Run], outcome: Outcome, combination: Settings) -> Int {
+  claim result == runs.count(run => run.outcome == outcome and is_within(combination, run.settings))
+
+  runs.count(run => run.outcome == outcome and run.matches(combination))
+}
+
+// Every simpler combination within this one, even the empty one, selects some run that it doesn't.
+pub spec fn has_no_simpler_form(combination: Settings, runs: [Run]) -> Bool {
+  every simpler: Settings {
+    if is_within(simpler, combination) and not is_within(combination, simpler) {
+      any run in runs {
+        is_within(simpler, run.settings) and not is_within(combination, run.settings)
+      }
+    }
+  }
+}
+
+// It's enough to try leaving out one setting at a time, since leaving out more only adds runs.
+pub fn needs_every_setting(combination: Settings, runs: [Run]) -> Bool {
+  claim result == has_no_simpler_form(combination, runs)
+
+  combination.all((name, _) => is_needed(name, combination, runs))
+}
+
+fn is_needed(name: Name, combination: Settings, runs: [Run]) -> Bool {
+  require combination.has(name)
+  claim if result {
+    any run in runs { misses_only(run, name, combination) }
+  }
+
+  claim if not result { not has_no_simpler_form(combination, runs) }
+
+  var simpler = copy combination
+  simpler.swap_remove(name)
+  runs.any(run => run.matches(simpler) and not run.matches(combination))
+}
+
+spec fn misses_only(run: Run, missed: Name, combination: Settings) -> Bool {
+  not is_within(combination, run.settings)
+    and every name, value in combination { name == missed or run.settings.get(name) == value }
+}
