@@ -77,6 +77,8 @@ Tests is tables.Shared {
   fixed = ["name"]
 }
 
+pub fn tests(_maintainer: Maintainer) -> sql.Rows<Tests> { Tests.rows().read_only() }
+
 // A machine adds a test by naming it in a run.
 pub fn tests_to_add_to(_machine: Machine) -> sql.Writable<Tests, sql.Everyone> { Tests.rows() }
 
@@ -88,3 +90,7 @@ Runs is tables.OfMember {
 }
 
 pub fn own_runs(machine: Machine) -> sql.Writable<Runs> { Runs.writable(machine.owner) }
+
+pub fn runs(maintainer: Maintainer) -> sql.Rows<Runs> {
+  Runs.whole().for_staff(maintainer).read_only()
+}

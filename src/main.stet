@@ -11,12 +11,14 @@ import server/http
 import ./access { Role }
 import ./accounts
 import ./database
+import ./history
 import ./submissions
 
 fn add_routes(edit router: http.Router<Text>) {
   router.ignore_idempotency_keys()
   accounts.add_routes(edit router)
   submissions.add_routes(edit router)
+  history.add_routes(edit router)
   router.health("/healthz", () => true)
 }
 

@@ -35,6 +35,21 @@ fn submit(machine: TestClient, key: Str, run: Str, test_name: Str = "generic/475
   machine.post("/runs", body.put("settings", settings_of(settings else "")).finish())
 }
 
+fn submit_all(runs: [Str]) {
+  rig = register("rig")
+  for at, run in runs { expect submit(rig, "run {at}", run).status() == 201 }
+}
+
+// The numbers of all the runs that a link lists, read two at a time.
+fn listed(link: Str) -> List<Int> {
+  var numbers = List<Int>(), after = ""
+  loop {
+    page = json.parse(admin().get("{link}&limit=2&after={after}").body)
+    for run in page.at("items").items() { numbers.push(run.at("number").int()) }
+    after = page.at("next").opt_text() else return numbers
+  }
+}
+
 // ## Accounts
 
 test "only maintainers register accounts" {
@@ -138,5 +153,39 @@ test "a malformed run is refused" {
     most = List.filled_by(64, i => "s{i}=on").join(" ")
     expect submit(rig, "a", "pass {most} extra=on").status() == 400
     expect submit(rig, "a", "pass {most}").int_at("number") == 1
+  })
+}
+
+// ## Listing runs
+
+test "runs are listed by outcome, settings and range" {
+  with_server(() => {
+    submit_all(["fail cpu=arm size=4096", "pass cpu=arm", "pass", "fail cpu=x86 size=4096"])
+    _ = submit(register("pi"), "a", "fail cpu=arm", "btrfs/001")
+
+    runs = "/runs?test=generic/475"
+    expect listed(runs) == [1, 2, 3, 4]
+    expect listed("{runs}&outcome=fail") == [1, 4]
+    expect listed("{runs}&setting=cpu=arm") == [1, 2]
+    expect listed("{runs}&setting=cpu=arm&setting=size=4096") == [1]
+    expect listed("{runs}&from=2&through=3") == [2, 3]
+    expect listed("{runs}&from=9") == []
+
+    first = admin().get(runs)
+    expect first.int_at("items.0.machine_id") == 2 and first.text_at("items.0.key") == "run 0"
+    expect first.json_at("items.0.settings") == `{"cpu":"arm","size":"4096"}`
+
+    expect admin().get("{runs}&setting=cpu").status() == 400
+    expect admin().get("/runs?test=unknown").status() == 404
+  })
+}
+
+test "tests are listed with how many runs they have" {
+  with_server(() => {
+    rig = register("rig")
+    for key in ["a", "b", "a"] { _ = submit(rig, key, "pass") }
+    _ = submit(rig, "a", "fail", "btrfs/001")
+    expect admin().get("/tests").json_at("items")
+      == `[{"name":"btrfs/001","run_count":1},{"name":"generic/475","run_count":2}]`
   })
 }

@@ -1,0 +1,41 @@
+// How a query string names some of a test's runs.
+import error
+import server/http
+import ./runs { Name, Settings, TestName, Value }
+
+pub type RunNumber = Int where it >= 1
+
+// A test, and the range of its runs to look at. By default that's all of them.
+pub data WantedRuns is http.Query {
+  test: TestName,
+  from: RunNumber = 1,
+  through: RunNumber? = none,
+}
+
+pub data WantedSettings is http.Query { setting: List<Text> = [] }
+
+pub fn WantedSettings.combination(self) -> Settings { read_combination("setting", @setting) }
+
+// Reads the values of the parameter `field`, each of which is like "compression=zstd".
+pub fn read_combination(field: Str, pairs: [Text]) -> Settings {
+  var combination = Settings()
+  for pair in pairs {
+    (name, value) = error.check_field(field, read_pair(pair), "must be a setting's name=value")
+    if combination.has(name) {
+      fail error.bad_request("A combination names each setting once.")
+    }
+
+    combination[name] = value
+  }
+
+  combination
+}
+
+fn read_pair(pair: Str) -> (Name, Value)? {
+  (name, value) = pair.cut('=')
+  (try Name.of(name), try Value.of(try value))
+}
+
+expect read_combination("s", ["a=b=c", "d=e"]) == Map.of_pairs([("a", "b=c"), ("d", "e")])
+expect read_combination("s", [each("a", "a=", "=b", "a b=c")]) fails error.Error { status: 400, .. }
+expect read_combination("s", ["a=b", "a=c"]) fails error.Error { status: 400, .. }
