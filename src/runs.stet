@@ -40,7 +40,7 @@ pub fn Run.matches(self, combination: Settings) -> Bool {
   combination.all((name, value) => @settings.get(name) == value)
 }
 
-pub fn count(runs: [Run], outcome: Outcome, combination: Settings) -> Int {
+pub fn count_matching(runs: [Run], outcome: Outcome, combination: Settings) -> Int {
   claim result == runs.count(run => run.outcome == outcome and is_within(combination, run.settings))
 
   runs.count(run => run.outcome == outcome and run.matches(combination))

@@ -8,9 +8,9 @@ test "a run matches only the values that it recorded" {
 
 test "a count takes in each matching run with that outcome" {
   runs = runs_of(["fail cpu=arm", "fail cpu=arm", "fail", "pass cpu=arm", "fail cpu=x86"])
-  expect count(runs, :fail, settings_of("cpu=arm")) == 2
-  expect count(runs, :pass, settings_of("cpu=arm")) == 1
-  expect count(runs, :fail, settings_of("")) == 4
+  expect count_matching(runs, :fail, settings_of("cpu=arm")) == 2
+  expect count_matching(runs, :pass, settings_of("cpu=arm")) == 1
+  expect count_matching(runs, :fail, settings_of("")) == 4
 }
 
 test "a setting is needed only if leaving it out selects another run" {
