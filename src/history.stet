@@ -7,8 +7,8 @@ import server/http
 import server/owned
 import server/verbs { Verbs }
 import ./access { Maintainer }
-import ./queries { WantedRuns, WantedSettings }
-import ./runs { Outcome, Settings }
+import ./queries { WantedRuns, WantedSettings, Window }
+import ./runs { Outcome, Run, Settings }
 
 pub fn add_routes(edit router: http.Router<Text>) {
   router.read("GET /tests", list_tests)
@@ -24,9 +24,6 @@ fn list_tests(maintainer: Maintainer, paging: Paging) -> Page<ListedTest> {
   db.page<ListedTest>(access.tests(maintainer), "name", paging.page())
 }
 
-// A range of a test's runs. It ends at a run that's been committed, so what it holds never changes.
-pub data Window { test_id: Int, test: Text, from: Int, through: Int }
-
 pub fn find_window(maintainer: Maintainer, wanted: WantedRuns) -> Window {
   test =
     error.found(db.one<Test>("select * from {access.tests(maintainer)} where name = {wanted.test}"))
@@ -34,8 +31,43 @@ pub fn find_window(maintainer: Maintainer, wanted: WantedRuns) -> Window {
   Window { test_id: test.id, test: test.name, from: wanted.from, through }
 }
 
-fn Window.rows(self, maintainer: Maintainer) -> sql.Rows<access.Runs> {
-  access.runs(maintainer).where("test_id = {@test_id} and number between {@from} and {@through}")
+fn rows_in(maintainer: Maintainer, window: Window) -> sql.Rows<access.Runs> {
+  access.runs(maintainer)
+    .where("test_id = {window.test_id} and number between {window.from} and {window.through}")
+}
+
+// This bounds the time and memory that one request can take.
+const max_loaded_runs = 20_000
+
+data StoredRun is Row { number: Int, outcome: Outcome, settings: json.AsText<Settings> }
+
+// Returns all of the window's runs, with the oldest first.
+pub fn load(maintainer: Maintainer, window: Window) -> List<Run> {
+  earliest = window.through - max_loaded_runs + 1
+  if window.from < earliest {
+    fail error.new(
+      422,
+      "Up to {max_loaded_runs} runs can be compared at once. For the latest, pass from={earliest}.",
+      code: "too_many_runs",
+    )
+  }
+
+  var loaded = List<Run>()
+  rows = rows_in(maintainer, window)
+  db.each_batch<StoredRun>(
+    "select number, outcome, settings from {rows} order by number",
+    batch => {
+      for run in take batch {
+        loaded.push(Run {
+          number: run.number,
+          outcome: run.outcome,
+          settings: take run.settings.value,
+        })
+      }
+    },
+  )
+
+  loaded
 }
 
 data WantedOutcome is http.Query { outcome: Outcome? = none }
@@ -57,7 +89,7 @@ fn list_runs(
   paging: Paging,
 ) -> Page<ListedRun> {
   combination = json.AsText(settings.combination())
-  var rows = find_window(maintainer, wanted).rows(maintainer).where("settings @> {combination}")
+  var rows = rows_in(maintainer, find_window(maintainer, wanted)).where("settings @> {combination}")
   if only.outcome is some(outcome) { rows = rows.where("outcome = {outcome}") }
   db.page<ListedRun>(rows, "number", paging.page())
 }

@@ -10,6 +10,7 @@ import server/db { Db }
 import server/http
 import ./access { Role }
 import ./accounts
+import ./analysis
 import ./database
 import ./history
 import ./submissions
@@ -19,6 +20,7 @@ fn add_routes(edit router: http.Router<Text>) {
   accounts.add_routes(edit router)
   submissions.add_routes(edit router)
   history.add_routes(edit router)
+  analysis.add_routes(edit router)
   router.health("/healthz", () => true)
 }
 

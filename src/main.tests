@@ -5,7 +5,8 @@ import tasks
 import server/db { Schema }
 import server/scenarios { Reply, TestClient, anonymous, as_user, kill, start }
 import server/test_db
-import ./samples { settings_of }
+import ./report { Count, Report }
+import ./samples { random_runs, settings_of }
 
 with scenarios
 
@@ -187,5 +188,91 @@ test "tests are listed with how many runs they have" {
     _ = submit(rig, "a", "fail", "btrfs/001")
     expect admin().get("/tests").json_at("items")
       == `[{"name":"btrfs/001","run_count":1},{"name":"generic/475","run_count":2}]`
+  })
+}
+
+// ## Explanations
+
+const explanations: Str = "/explanations?test=generic/475"
+
+fn report_at(link: Str) -> Report { json.decode<Report>(admin().get(link).body) }
+
+fn expect_counts_to_match_lists(report: Report) {
+  var counts: List<Count> = [report.failures, report.passes]
+  for shown in report.explanations { counts.extend([shown.failures, shown.passes]) }
+  for shown in counts {
+    numbers = listed(shown.link)
+    expect numbers.size == shown.count and Set.of(numbers).size == shown.count
+  }
+}
+
+test "a report ranks the combinations, with their counts" {
+  with_server(() => {
+    submit_all([
+      "fail size=1024 zip=zstd cpu=arm",
+      "fail size=1024 zip=zstd cpu=x86",
+      "pass size=1024 zip=none cpu=arm",
+      "pass size=1024 cpu=arm",
+      "pass size=4096 zip=zstd cpu=arm",
+      "pass size=4096 zip=none cpu=x86",
+    ])
+
+    report = report_at("{explanations}&limit=3")
+    expect (report.failures.count, report.passes.count, report.through) == (2, 4, 6)
+    expect report.explanations.map(
+      it => (it.settings, it.separation, it.failures.count, it.passes.count)
+    )
+      == [
+        (settings_of("size=1024 zip=zstd"), 1.0, 2, 0),
+        (settings_of("zip=zstd"), 0.75, 2, 1),
+        (settings_of("size=1024"), 0.5, 2, 2),
+      ]
+    expect listed(report.explanations[1].passes.link) == [5]
+
+    expect report_at("{explanations}&from=3").explanations.is_empty()
+    expect report_at("{explanations}&through=99").through == 6
+    expect admin().get("{explanations}&limit={each(0, 101)}").status() == 400
+    expect admin().get("/explanations?test=unknown").status() == 404
+  })
+}
+
+test "each count lists that many runs, even after more have arrived" (seed: u64) {
+  set_time_limit(120s)
+  with_server(() => {
+    lines = random_runs(seed).first_items(9).map(run => {
+      "{run.outcome.name} " + run.settings.map((name, value) => "{name}={value}").join(" ")
+    })
+
+    (early, late) = (register("early"), register("late"))
+    _ = submit(early, "bare", "pass")
+    for at, line in lines { _ = submit(early, "{at}", line) }
+    report = report_at("{explanations}&limit=4")
+    for at, line in lines { _ = submit(late, "{at}", line) }
+    expect_counts_to_match_lists(report)
+  })
+}
+
+test "a report that's made while runs arrive agrees with its lists" {
+  with_server(() => {
+    submit_all(["fail cpu=arm", "pass cpu=x86"])
+    machines = [register("pi"), register("mac")]
+    replies = simulate(only: [], () => tasks.map_index(3, i => {
+      if i == 2 { admin().get(explanations) } else { submit(machines[i], "a", "fail cpu=arm") }
+    }))
+
+    report = json.decode<Report>(replies[2].body)
+    expect report.failures.count + report.passes.count == report.through
+    expect_counts_to_match_lists(report)
+  })
+}
+
+test "a link survives any characters in a test's name or a value" {
+  with_server(() => {
+    (rig, name, value) = (register("rig"), "a b+c&d=é/%41#?", `x+y&z="é"%41#;\`)
+    _ = submit(rig, "a", "fail cpu={value}", name)
+    _ = submit(rig, "b", "pass cpu=x", name)
+    report = report_at("/explanations?test={name.percent_encode()}")
+    expect report.explanations[0].settings == settings_of("cpu={value}")
+    expect_counts_to_match_lists(report)
   })
 }

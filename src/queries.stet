@@ -12,6 +12,19 @@ pub data WantedRuns is http.Query {
   through: RunNumber? = none,
 }
 
+// A range of a test's runs. It ends at a run that's been committed, so what it holds never changes.
+pub data Window { test_id: Int, test: Text, from: Int, through: Int }
+
+// The query string for the runs in this window that a combination selects.
+pub fn Window.query(self, combination: Settings) -> Text {
+  range = "test={@test.percent_encode()}&from={@from}&through={@through}"
+  ([range] + combination_params("setting", combination)).join("&")
+}
+
+pub fn combination_params(field: Str, combination: Settings) -> List<Text> {
+  combination.map((name, value) => "{field}={name}={value.percent_encode()}")
+}
+
 pub data WantedSettings is http.Query { setting: List<Text> = [] }
 
 pub fn WantedSettings.combination(self) -> Settings { read_combination("setting", @setting) }

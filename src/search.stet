@@ -51,6 +51,9 @@ type Search { ranking: Ranking, scratch: List<Counts> }
 
 // Offers the ranking each combination of `size` settings that begins with `chosen` and may be kept.
 fn Search.extend(edit self, chosen: [SettingId], selected: Selected, size: Int) {
+  require chosen.size < size <= max_combination_size
+  decreases size - chosen.size
+
   tallies = @tally(selected)
   if chosen.size + 1 == size {
     for (id, counts) in tallies {

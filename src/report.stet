@@ -1,0 +1,73 @@
+// The report on a test. The search only proposes combinations, and all that's said about them is
+// worked out here from the runs themselves.
+import json { Json }
+import ./queries { Window }
+import ./ranking { Counts, Limit }
+import ./runs {
+  Outcome, Run, Settings, count_matching, has_no_simpler_form, is_within, needs_every_setting,
+}
+import ./search
+
+// `link` lists the runs that were counted.
+pub data Count is Json { count: Int, link: Text }
+
+pub data Explanation is Json { settings: Settings, separation: F64, failures: Count, passes: Count }
+
+pub data Report is Json {
+  test: Text,
+  from: Int,
+  through: Int,
+  failures: Count,
+  passes: Count,
+  explanations: List<Explanation>,
+}
+
+spec fn counts_exactly(shown: Count, runs: [Run], outcome: Outcome, combination: Settings) -> Bool {
+  shown.count == runs.count(run => run.outcome == outcome and is_within(combination, run.settings))
+}
+
+// `runs` are those in `window`.
+pub fn report_on(window: Window, runs: [Run], limit: Limit) -> Report {
+  claim result.failures.count == runs.count(run => run.outcome is :fail)
+  claim result.passes.count == runs.count(run => run.outcome is :pass)
+  claim every shown in result.explanations {
+    counts_exactly(shown.failures, runs, :fail, shown.settings)
+      and counts_exactly(shown.passes, runs, :pass, shown.settings)
+  }
+
+  claim every shown in result.explanations { has_no_simpler_form(shown.settings, runs) }
+
+  failures = count_of(window, runs, :fail, Settings())
+  passes = count_of(window, runs, :pass, Settings())
+  totals = Counts { failures: failures.count, passes: passes.count }
+  explanations =
+    search.best_combinations(runs, limit).map(found => explain(window, runs, totals, found))
+  Report {
+    test: window.test,
+    from: window.from,
+    through: window.through,
+    failures,
+    passes,
+    explanations,
+  }
+}
+
+fn explain(window: Window, runs: [Run], totals: Counts, combination: Settings) -> Explanation {
+  if not needs_every_setting(combination, runs) {
+    panic("the search omits a combination that has a simpler form")
+  }
+
+  failures = count_of(window, runs, :fail, combination)
+  passes = count_of(window, runs, :pass, combination)
+  scaled =
+    ranking.scaled_separation(Counts { failures: failures.count, passes: passes.count }, totals)
+  separation = F64(scaled) / F64(totals.failures * totals.passes)
+  Explanation { settings: combination, separation, failures, passes }
+}
+
+fn count_of(window: Window, runs: [Run], outcome: Outcome, combination: Settings) -> Count {
+  Count {
+    count: count_matching(runs, outcome, combination),
+    link: "/runs?{window.query(combination)}&outcome={outcome.name}",
+  }
+}
