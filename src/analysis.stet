@@ -1,9 +1,11 @@
 // The routes by which maintainers look into a failing test.
+import json { Json }
 import server/http
 import server/verbs { Verbs }
 import ./access { Maintainer }
+import ./closest { ClosePass }
 import ./history
-import ./queries { WantedRuns }
+import ./queries { WantedRuns, WantedSettings }
 import ./ranking { Limit }
 import ./report { Report }
 
@@ -11,6 +13,7 @@ pub fn add_routes(edit router: http.Router<Text>) {
   // These hold a whole window of runs in memory.
   router.with(http.Options { cpu: 20s, memory: 1 << 30 }, group => {
     group.read("GET /explanations", explain)
+    group.read("GET /closest-passes", list_closest)
   })
 }
 
@@ -25,4 +28,20 @@ fn explain(
   window = history.find_window(maintainer, wanted)
   runs = history.load(maintainer, window)
   request.compute(() => report.report_on(window, runs, most.limit))
+}
+
+data ClosestPasses is Json { passes: List<ClosePass> }
+
+fn list_closest(
+  maintainer: Maintainer,
+  request: http.Request,
+  wanted: WantedRuns,
+  settings: WantedSettings,
+  most: WantedLimit,
+) -> ClosestPasses {
+  combination = settings.combination()
+  runs = history.load(maintainer, history.find_window(maintainer, wanted))
+  ClosestPasses {
+    passes: request.compute(() => closest.closest_passes(runs, combination, most.limit)),
+  }
 }

@@ -276,3 +276,24 @@ test "a link survives any characters in a test's name or a value" {
     expect_counts_to_match_lists(report)
   })
 }
+
+// ## Closest passes
+
+test "an explanation links to the closest passes, and how each differs from a failure" {
+  with_server(() => {
+    submit_all([
+      "fail cpu=arm zip=zstd os=6",
+      "pass cpu=x86 zip=zstd ram=8",
+      "pass cpu=x86 zip=none",
+    ])
+    link = report_at(explanations).explanations[0].closest_passes
+    expect admin().get(link).int_at("passes.size") == 2
+
+    reply = admin().get("{link}&limit=1")
+    expect reply.int_at("passes.size") == 1 and reply.int_at("passes.0.number") == 2
+    expect reply.int_at("passes.0.closest_failure") == 1
+    expect reply.json_at("passes.0.differences")
+      == `{"os":{"failure":"6","pass":null},"cpu":{"failure":"arm","pass":"x86"},`
+        + `"ram":{"failure":null,"pass":"8"}}`
+  })
+}

@@ -11,7 +11,13 @@ import ./search
 // `link` lists the runs that were counted.
 pub data Count is Json { count: Int, link: Text }
 
-pub data Explanation is Json { settings: Settings, separation: F64, failures: Count, passes: Count }
+pub data Explanation is Json {
+  settings: Settings,
+  separation: F64,
+  failures: Count,
+  passes: Count,
+  closest_passes: Text,
+}
 
 pub data Report is Json {
   test: Text,
@@ -62,7 +68,8 @@ fn explain(window: Window, runs: [Run], totals: Counts, combination: Settings) -
   scaled =
     ranking.scaled_separation(Counts { failures: failures.count, passes: passes.count }, totals)
   separation = F64(scaled) / F64(totals.failures * totals.passes)
-  Explanation { settings: combination, separation, failures, passes }
+  closest_passes = "/closest-passes?{window.query(combination)}"
+  Explanation { settings: combination, separation, failures, passes, closest_passes }
 }
 
 fn count_of(window: Window, runs: [Run], outcome: Outcome, combination: Settings) -> Count {
