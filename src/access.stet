@@ -70,6 +70,8 @@ pub fn accounts(maintainer: Maintainer) -> sql.Writable<Accounts, sql.Everyone> 
   Accounts.whole().for_staff(maintainer)
 }
 
+pub fn own_account(machine: Machine) -> sql.Writable<Accounts> { Accounts.writable(machine.owner) }
+
 pub type Tests {}
 
 Tests is tables.Shared {

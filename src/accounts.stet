@@ -1,4 +1,5 @@
-// Maintainers register machines and other maintainers, and hand out their tokens.
+// Maintainers register machines and other maintainers, and hand out their tokens. Each machine says
+// what it's able to try.
 import json { Json }
 import sql { Row }
 import server/auth
@@ -7,13 +8,15 @@ import server/http
 import server/owned
 import server/row
 import server/verbs { Verbs }
-import ./access { Maintainer, Role }
+import ./access { Machine, Maintainer, Role }
+import ./runs { Capabilities }
 
 pub fn add_routes(edit router: http.Router<Text>) {
   router.change("POST /accounts", add_account)
   router.read("GET /accounts", list_accounts)
   router.change("POST /accounts/:id/token", replace_token)
   router.change("DELETE /accounts/:id/token", revoke_token)
+  router.change("PUT /capabilities", set_capabilities)
 }
 
 type AccountName = Text where 1 <= it.char_count() <= 100
@@ -30,11 +33,18 @@ fn add_account(maintainer: Maintainer, edit tx: Tx, new: NewAccount) -> http.Res
   http.json(201, json.object().put("id", id).finish()).with_token("token", token)
 }
 
-data Account is Json, Row { id: Int, name: Text, role: Role, has_token: Bool }
+data Account is Json, Row {
+  id: Int,
+  name: Text,
+  role: Role,
+  has_token: Bool,
+  capabilities: json.AsText<Capabilities>,
+}
 
 fn list_accounts(maintainer: Maintainer, paging: owned.Wanted<100>) -> Page<Account> {
   rows: sql.Rows<Account> = """
-    select id, name, role, token_hash is not null as has_token from {access.accounts(maintainer)}
+    select id, name, role, token_hash is not null as has_token, capabilities
+    from {access.accounts(maintainer)}
     """
   db.page<Account>(rows, "id", paging.page())
 }
@@ -51,4 +61,10 @@ fn replace_token(maintainer: Maintainer, edit tx: Tx, id: Int) -> http.Response 
 // This is how a machine is retired. The account stays, since its runs name it.
 fn revoke_token(maintainer: Maintainer, edit tx: Tx, id: Int) {
   tx.must_change("update {access.accounts(maintainer)} set token_hash = null where id = {id}")
+}
+
+fn set_capabilities(machine: Machine, edit tx: Tx, capabilities: Capabilities) {
+  tx.must_change(
+    "update {access.own_account(machine)} set capabilities = {json.AsText(capabilities)}"
+  )
 }

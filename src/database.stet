@@ -44,5 +44,9 @@ pub Migrations is db.Schema {
     // A count can be listed later only because the runs behind it stay as they were.
     db_rules.on_update("run_is_never_changed", "run", "false"),
     db_rules.on_delete("run_is_never_deleted", "run", "false"),
+    db.step(
+      "add_capabilities",
+      "alter table account add column capabilities jsonb not null default jsonb_build_object()",
+    ),
   ]
 }

@@ -69,12 +69,26 @@ test "a token stops working when it's replaced or revoked" {
     second = with_token("ann", admin().post("/accounts/2/token", "").text_at("token"))
     expect first.get("/accounts").status() == 401
     expect second.get("/accounts").json_at("items.1")
-      == `{"id":2,"name":"ann","role":"maintainer","has_token":true}`
+      == `{"id":2,"name":"ann","role":"maintainer","has_token":true,"capabilities":{}}`
 
     expect admin().delete("/accounts/2/token").status() == 204
     expect second.get("/accounts").status() == 401
     expect admin().get("/accounts").json_at("items.1.has_token") == "false"
     expect admin().delete("/accounts/3/token").status() == 404
+  })
+}
+
+test "a machine replaces its own capabilities, and no other's" {
+  with_server(() => {
+    (rig, _) = (register("rig"), register("pi"))
+    expect rig.put("/capabilities", `{"cpu":["arm"]}`).status() == 204
+    expect rig.put("/capabilities", `{"zip":["none","zstd"]}`).status() == 204
+    expect rig.put("/capabilities", `{"zip":[""]}`).status() == 400
+    expect admin().put("/capabilities", `{}`).status() == 403
+
+    accounts = admin().get("/accounts")
+    expect accounts.json_at("items.1.capabilities") == `{"zip":["none","zstd"]}`
+    expect accounts.json_at("items.2.capabilities") == `{}`
   })
 }
 

@@ -18,6 +18,9 @@ pub type Settings = Map<Name, Value>
 
 pub const max_settings = 64
 
+// The values that a machine can try for each setting. It can mix them freely.
+pub type Capabilities = Map<Name, List<Value>>
+
 pub type Outcome = pass | fail
 pub Outcome is Json
 pub Outcome is Row
