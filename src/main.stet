@@ -12,6 +12,7 @@ import ./access { Role }
 import ./accounts
 import ./analysis
 import ./database
+import ./experiments
 import ./history
 import ./submissions
 
@@ -21,6 +22,7 @@ fn add_routes(edit router: http.Router<Text>) {
   submissions.add_routes(edit router)
   history.add_routes(edit router)
   analysis.add_routes(edit router)
+  experiments.add_routes(edit router)
   router.health("/healthz", () => true)
 }
 

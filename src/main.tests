@@ -311,3 +311,35 @@ test "an explanation links to the closest passes, and how each differs from a fa
         + `"ram":{"failure":null,"pass":"8"}}`
   })
 }
+
+// ## Experiments
+
+test "rival explanations link to the machines that could tell them apart" {
+  with_server(() => {
+    submit_all(["fail cpu=arm zip=zstd", "pass cpu=x86 zip=none"])
+    for (name, capabilities) in [
+      ("pi", `{"cpu":["arm"],"zip":["zstd","none"]}`),
+      ("fixed", `{"cpu":["arm"],"zip":["zstd"]}`),
+      ("silent", `{"cpu":["arm"]}`),
+      ("tower", `{"cpu":["x86"],"zip":["zstd"]}`),
+    ] {
+      expect register(name).put("/capabilities", capabilities).status() == 204
+    }
+
+    found = report_at(explanations).explanations
+    expect found.size == 2 and found[0].experiments is none
+    link = found[1].experiments else panic("a rival has a link")
+    expect admin().get(link).json_at("machines")
+      == `[{"id":3,"name":"pi","only_first":{"cpu":"arm","zip":"none"},"only_second":null},`
+        + `{"id":6,"name":"tower","only_first":null,"only_second":{"zip":"zstd","cpu":"x86"}}]`
+
+    _ = admin().delete("/accounts/3/token")
+    expect admin().get(link).int_at("machines.size") == 1
+    expect admin().get("/experiments?first=cpu=arm").status() == 400
+
+    // The suggested run settles it.
+    _ = submit(register("mac"), "trial", "pass cpu=arm zip=none")
+    expect report_at(explanations).explanations.map(it => (it.settings, it.separation))
+      == [(settings_of("zip=zstd"), 1.0), (settings_of("cpu=arm"), 0.5)]
+  })
+}

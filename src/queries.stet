@@ -21,7 +21,11 @@ pub fn Window.query(self, combination: Settings) -> Text {
   ([range] + combination_params("setting", combination)).join("&")
 }
 
-pub fn combination_params(field: Str, combination: Settings) -> List<Text> {
+pub fn rivals_query(first: Settings, second: Settings) -> Text {
+  (combination_params("first", first) + combination_params("second", second)).join("&")
+}
+
+fn combination_params(field: Str, combination: Settings) -> List<Text> {
   combination.map((name, value) => "{field}={name}={value.percent_encode()}")
 }
 

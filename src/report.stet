@@ -17,6 +17,7 @@ pub data Explanation is Json {
   failures: Count,
   passes: Count,
   closest_passes: Text,
+  experiments: Text?,  // A link to the machines that could tell this one from the best.
 }
 
 pub data Report is Json {
@@ -46,8 +47,8 @@ pub fn report_on(window: Window, runs: [Run], limit: Limit) -> Report {
   failures = count_of(window, runs, :fail, Settings())
   passes = count_of(window, runs, :pass, Settings())
   totals = Counts { failures: failures.count, passes: passes.count }
-  explanations =
-    search.best_combinations(runs, limit).map(found => explain(window, runs, totals, found))
+  best = search.best_combinations(runs, limit)
+  explanations = best.map(found => explain(window, runs, totals, found, best[0]))
   Report {
     test: window.test,
     from: window.from,
@@ -58,7 +59,13 @@ pub fn report_on(window: Window, runs: [Run], limit: Limit) -> Report {
   }
 }
 
-fn explain(window: Window, runs: [Run], totals: Counts, combination: Settings) -> Explanation {
+fn explain(
+  window: Window,
+  runs: [Run],
+  totals: Counts,
+  combination: Settings,
+  best: Settings,
+) -> Explanation {
   if not needs_every_setting(combination, runs) {
     panic("the search omits a combination that has a simpler form")
   }
@@ -69,7 +76,13 @@ fn explain(window: Window, runs: [Run], totals: Counts, combination: Settings) -
     ranking.scaled_separation(Counts { failures: failures.count, passes: passes.count }, totals)
   separation = F64(scaled) / F64(totals.failures * totals.passes)
   closest_passes = "/closest-passes?{window.query(combination)}"
-  Explanation { settings: combination, separation, failures, passes, closest_passes }
+  experiments: Text? = if combination == best {
+    none
+  } else {
+    "/experiments?{queries.rivals_query(best, combination)}"
+  }
+
+  Explanation { settings: combination, separation, failures, passes, closest_passes, experiments }
 }
 
 fn count_of(window: Window, runs: [Run], outcome: Outcome, combination: Settings) -> Count {

@@ -1,0 +1,49 @@
+// Maintainers ask which machines could tell two explanations apart.
+import error
+import json { Json }
+import sql { Row }
+import server/db
+import server/http
+import server/verbs { Verbs }
+import ./access { Maintainer, Role }
+import ./queries { read_combination }
+import ./runs { Capabilities, Settings }
+import ./trials
+
+pub fn add_routes(edit router: http.Router<Text>) { router.read("GET /experiments", list_able) }
+
+data Rivals is http.Query { first: List<Text> = [], second: List<Text> = [] }
+
+data Registered is Row { id: Int, name: Text, capabilities: json.AsText<Capabilities> }
+
+// It has at least one of the two runs.
+data AbleMachine { id: Int, name: Text, only_first: Settings?, only_second: Settings? }
+AbleMachine is Json { writes_null = true }
+
+data Experiments is Json { machines: List<AbleMachine> }
+
+fn list_able(maintainer: Maintainer, rivals: Rivals) -> Experiments {
+  first = read_combination("first", rivals.first)
+  second = read_combination("second", rivals.second)
+  if first.is_empty() or second.is_empty() {
+    fail error.bad_request("Give the settings of both explanations, as `first` and `second`.")
+  }
+
+  var machines = List<AbleMachine>()
+  registered: sql.Statement<Registered> = """
+    select id, name, capabilities from {access.accounts(maintainer)}
+    where role = {Role.machine} and token_hash is not null order by id
+    """
+  db.each_batch<Registered>(registered, batch => {
+    machines += batch.filter_map(machine => machine.able_to_tell(first, second))
+  })
+
+  Experiments { machines }
+}
+
+fn Registered.able_to_tell(self, first: Settings, second: Settings) -> AbleMachine? {
+  only_first = trials.plan(@capabilities.value, first, second)
+  only_second = trials.plan(@capabilities.value, second, first)
+  if only_first is none and only_second is none { return none }
+  AbleMachine { id: @id, name: @name, only_first, only_second }
+}
