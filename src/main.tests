@@ -1,7 +1,9 @@
 // These tests run the real server beside an empty database, on a simulated network and clock.
+import error
 import json
 import keys { FakeKeys }
 import tasks
+import server/access_test { Customer }
 import server/db { Schema }
 import server/scenarios { Reply, TestClient, anonymous, as_user, kill, start }
 import server/test_db
@@ -140,9 +142,28 @@ test "runs that arrive at once get a number each, and twins share one" {
 test "a retry after a fault doesn't count a run twice or skip a number" {
   with_server(() => {
     rig = register("rig")
-    _ = simulate(only: [:lost_reply], () => submit(rig, "a", "fail cpu=arm"))
+    _ = simulate(() => submit(rig, "a", "fail cpu=arm"))
     expect submit(rig, "a", "fail cpu=arm").int_at("number") == 1
     expect submit(rig, "b", "fail cpu=arm").int_at("number") == 2
+  })
+}
+
+test "the database refuses to change or delete a run" {
+  with_server(() => {
+    submit_all(["fail cpu=arm"])
+    with db.Pool = db.new_pool(), db.Db = test_db.of_scene() {
+      expect db.execute("update run set outcome = 'pass'") fails error.Error {
+        reason: "it broke the rule run_is_never_changed",
+        ..,
+      }
+
+      expect db.execute("delete from run") fails error.Error {
+        reason: "it broke the rule run_is_never_deleted",
+        ..,
+      }
+    }
+
+    expect listed("/runs?test=generic/475&outcome=fail") == [1]
   })
 }
 
@@ -342,4 +363,35 @@ test "rival explanations link to the machines that could tell them apart" {
     expect report_at(explanations).explanations.map(it => (it.settings, it.separation))
       == [(settings_of("zip=zstd"), 1.0), (settings_of("cpu=arm"), 0.5)]
   })
+}
+
+// ## Access
+
+fn set_up_volunteer(name: Str) -> Customer {
+  machine = register(name)
+  _ = machine.put("/capabilities", json.object().put("cpu", ["{name} cpu", "arm"]).finish())
+  _ = submit(machine, "{name} 1", "fail cpu={name} zip=none")
+  _ = submit(machine, "{name} 2", "pass cpu=arm")
+  for path in ["/runs", "/closest-passes"] {
+    _ = admin().get("{path}?test=generic/475&setting=cpu={name}&setting=zip=none")
+  }
+
+  Customer {
+    people: [machine],
+    staff: [admin()],
+    staff_only: [
+      "/accounts/*", "/tests", "GET /runs", "/explanations", "/closest-passes", "/experiments",
+    ],
+  }
+}
+
+// This finds each route by itself, including any that's added later.
+test "a machine can't see or change what isn't its own" {
+  set_time_limit(5m)
+
+  // Every machine's runs of a test are numbered together.
+  access_test.run(with_server, set_up_volunteer, [
+    :shared_reply("POST /runs"),
+    :shared_table("test"),
+  ])
 }

@@ -1,0 +1,72 @@
+"""Starts the built program for the scripts beside this file, and calls it."""
+import contextlib
+import json
+import os
+import subprocess
+import time
+import urllib.error
+import urllib.request
+
+ADMIN_TOKEN = "an-admin-token-for-scripts"
+
+
+class Service:
+    def __init__(self, port):
+        self.url = f"http://127.0.0.1:{port}"
+
+    def call(self, method, path, body=None, token=ADMIN_TOKEN):
+        """Returns the status and the JSON of the reply."""
+        request = urllib.request.Request(
+            self.url + path,
+            data=None if body is None else json.dumps(body).encode(),
+            headers={"Authorization": f"Bearer {token}", "Content-Type": "application/json"},
+            method=method,
+        )
+        try:
+            reply = urllib.request.urlopen(request, timeout=60)
+        except urllib.error.HTTPError as refusal:
+            reply = refusal
+        with reply:
+            return reply.status, json.loads(reply.read() or "null")
+
+    def get(self, path):
+        status, body = self.call("GET", path)
+        assert status == 200, (path, status, body)
+        return body
+
+    def register(self, name):
+        return self.call("POST", "/accounts", {"name": name, "role": "machine"})[1]
+
+    def listed(self, link):
+        """Returns the numbers of all the runs that a link lists."""
+        numbers, after = [], ""
+        while after is not None:
+            page = self.get(f"{link}&after={after}")
+            numbers += [run["number"] for run in page["items"]]
+            after = page.get("next")
+        return numbers
+
+
+@contextlib.contextmanager
+def running(copy=0):
+    port = int(os.environ["PORT"]) + copy
+    settings = dict(os.environ, PORT=str(port), ADMIN_TOKEN=ADMIN_TOKEN)
+    program = subprocess.Popen([os.environ["PROGRAM"]], env=settings)
+    try:
+        service = Service(port)
+        deadline = time.monotonic() + 60
+        while not is_up(service):
+            assert program.poll() is None and time.monotonic() < deadline, "it didn't start"
+            time.sleep(0.1)
+        yield service
+    finally:
+        program.terminate()
+        program.wait()
+
+
+def is_up(service):
+    try:
+        urllib.request.urlopen(service.url + "/healthz", timeout=5).close()
+        return True
+    except OSError:
+        return False
