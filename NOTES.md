@@ -13,3 +13,14 @@
 5. No combination that's left out of a report separates failures from passes better than one that's in it, unless rule 4 omits it.
 6. A machine is suggested for telling two explanations apart exactly when it's registered and able to try a run that does.
 7. A machine can only speak for itself, and only maintainers see the results.
+
+## Other rules
+- A combination is only reported if it selects a larger share of the failures than of the passes. So a test with no passes, or no failures, has no explanations.
+- Among combinations that separate equally well, the one with fewer settings comes first, then the one with more failures, and then they go by their names and values.
+- Different combinations that select the same runs are all reported, unless one is within another. They're the rivals that an experiment tells apart.
+- Names and values are compared byte for byte, so `4k` isn't `4096`. A setting that isn't known is left out: null and "" are refused.
+- The revision of the code is a setting like any other. To look only at recent runs, use `from`.
+- A key belongs to one machine and one test, so a job can use one key for a whole suite. Runs with different keys are distinct, even if all else is the same.
+- Among equally close passes or failures, the latest comes first. Of passes with the same settings, only the latest is shown. A pass that has the combination itself can be among the closest.
+- A machine is taken to be able to run any test, with any mix of the values that it lists. A setting that it doesn't list can neither match an explanation nor rule one out.
+- Any maintainer can manage any account. ADMIN_TOKEN can't be revoked through the API.

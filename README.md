@@ -1,3 +1,92 @@
 # What Failing Runs Share
 
-An HTTP service that finds the smallest combinations of settings common to a test's failures, and the passing runs that come closest. It keeps its data in Postgres.
+A file system test fails on some volunteers' machines and passes on the rest. The machines send this service their results, with settings such as block size, compression and processor type. It finds the combinations of up to three settings that best separate the failures from the passes, the passing runs that come closest, and the machines that could try a run to tell two explanations apart.
+
+## Running it
+`stet release` builds it into out/. It needs Postgres 14 or later, and any number of copies can share the database.
+
+    export DATABASE_URL=postgres://user:password@localhost/runs
+    export ADMIN_TOKEN=$(openssl rand -hex 16)    # the first maintainer's token
+    out/main &                                    # serves http://127.0.0.1:8080
+
+`HOST` and `PORT` change the address, and `HOSTS` lists the names that it answers to.
+
+## An example
+Register a machine, and have it say what it can try and report three runs:
+
+    api=http://127.0.0.1:8080
+    maintainer="Authorization: Bearer $ADMIN_TOKEN"
+    machine="Authorization: Bearer $(curl -s $api/accounts -H "$maintainer" --json '{"name": "pi", "role": "machine"}' | jq -r .token)"
+
+    curl $api/capabilities -X PUT -H "$machine" --json '{"block_size": ["1024", "4096"], "compression": ["none", "zstd"]}'
+    curl $api/runs -H "$machine" --json '{"test": "generic/475", "key": "job-1", "outcome": "fail", "settings": {"block_size": "1024", "compression": "zstd"}}'
+    curl $api/runs -H "$machine" --json '{"test": "generic/475", "key": "job-2", "outcome": "pass", "settings": {"block_size": "4096", "compression": "none"}}'
+    curl $api/runs -H "$machine" --json '{"test": "generic/475", "key": "job-3", "outcome": "pass", "settings": {"block_size": "4096"}}'
+
+Then ask what the failures share:
+
+    curl -s "$api/explanations?test=generic/475" -H "$maintainer" | jq '.explanations[1]'
+
+`block_size=1024` comes first, and this explanation fits just as well:
+
+```json
+{
+  "settings": {"compression": "zstd"},
+  "separation": 1,
+  "failures": {"count": 1, "link": "/runs?test=generic%2F475&from=1&through=3&setting=compression=zstd&outcome=fail"},
+  "passes": {"count": 0, "link": "/runs?test=generic%2F475&from=1&through=3&setting=compression=zstd&outcome=pass"},
+  "closest_passes": "/closest-passes?test=generic%2F475&from=1&through=3&setting=compression=zstd",
+  "experiments": "/experiments?first=block_size=1024&second=compression=zstd"
+}
+```
+
+`separation` is the share of all failures that it selects, less the share of all passes, so 1 is perfect. Each count's `link` lists the runs that were counted, however many arrive later. `experiments` says who could tell it from the first explanation:
+
+    curl "$api/experiments?first=block_size=1024&second=compression=zstd" -H "$maintainer"
+
+```json
+{"machines": [{"id": 2, "name": "pi",
+  "only_first": {"block_size": "1024", "compression": "none"},
+  "only_second": {"compression": "zstd", "block_size": "4096"}}]}
+```
+
+## Routes
+| A machine calls | To |
+|-|-|
+| `POST /runs` | Submit a result, and get its `number` among the test's runs. `key` is the machine's own name for the run. Sending it again gets 200 in place of 201, or 409 if the result differs |
+| `PUT /capabilities` | Replace the values that it can try for each setting |
+
+| A maintainer calls | To |
+|-|-|
+| `GET /tests` | List the tests |
+| `GET /explanations?test=` | Get the best combinations, with their counts |
+| `GET /runs?test=&setting=&outcome=` | List runs. `setting` and `outcome` are optional |
+| `GET /closest-passes?test=&setting=` | Get the passes that share the most settings, on average, with the failures that `setting` selects, or with all failures. Each comes with its closest such failure, and how the two differ |
+| `GET /experiments?first=&second=` | List the machines that can try a run which matches one combination and rules out the other, with that run's settings |
+| `POST /accounts`, `GET /accounts` | Register a `machine` or a `maintainer` and get its token, or list them |
+| `POST /accounts/:id/token`, `DELETE /accounts/:id/token` | Replace or revoke a token. Revoking one retires a machine, and its runs stay |
+
+- `setting`, `first` and `second` are each `name=value`, repeated for a combination.
+- Wherever there's a `test`, `from` and `through` pick a range of its run numbers.
+- Explanations and closest passes take a `limit` of up to 100, which is 10 by default. Tests, runs and accounts come in pages, so pass a page's `next` as `after`.
+- `GET /healthz` needs no token.
+
+## Limits
+A run has up to 64 settings. A name is up to 64 letters, digits, `.`, `-` or `_`, and a value is a string of 1 to 128 bytes. A test's name and a key are up to 200 bytes, and a body is up to 64 KiB. A machine may make 200,000 requests a day to each copy.
+
+A test can have any number of runs, and up to 20,000 are compared at once. Beyond that the reply is a 422 that says which `from` to pass. With every limit reached, a comparison took 2 to 8 seconds and about 0.5 GB.
+
+## What's proved, and what's tested
+Proved, for any input:
+- Each count in a report is the number of the loaded runs that have that outcome and every one of those settings. A setting that a run didn't record never matches there. Loading the runs, and that a count's link lists the same ones, are only tested.
+- Given a machine's capabilities, a suggested run is one that it can try, matches one explanation and records a different value for a setting of the other. If none is suggested, there's no such run. Finding the registered machines is only tested.
+- The differences between a pass and a failure are exactly the settings that have different values, or that only one of them recorded.
+
+Checked on every call: no combination in a report has a simpler one within it that selects the same runs. The check is proved to be exact, and the request would fail if the search broke this rule.
+
+Kept by the database: a machine's key names one run of a test, and no run is changed or deleted.
+
+Only tested:
+- That the search finds the best combinations, against trying every one, and the closest passes, against comparing every pair of runs.
+- That a run is stored once despite retries, crashes, and two copies of the server racing.
+- Who may call each route.
