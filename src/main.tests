@@ -370,10 +370,14 @@ test "rival explanations link to the machines that could tell them apart" {
 fn set_up_volunteer(name: Str) -> Customer {
   machine = register(name)
   _ = machine.put("/capabilities", json.object().put("cpu", ["{name} cpu", "arm"]).finish())
-  _ = submit(machine, "{name} 1", "fail cpu={name} zip=none")
+  _ = submit(machine, "{name} 1", "fail cpu={name} {name}=on")
   _ = submit(machine, "{name} 2", "pass cpu=arm")
+
+  // The access test makes a second `setting` by varying the volunteer's name in the first. So that
+  // has to be in the setting's name, since two values for one name are refused.
   for path in ["/runs", "/closest-passes"] {
-    _ = admin().get("{path}?test=generic/475&setting=cpu={name}&setting=zip=none")
+    expect admin().get("{path}?test=generic/475&setting={name}=on&setting=cpu={name}").status()
+      == 200
   }
 
   Customer {
