@@ -7,6 +7,7 @@ import server/access_test { Customer }
 import server/db { Schema }
 import server/scenarios { Reply, TestClient, anonymous, as_user, kill, start }
 import server/test_db
+import server/two_worlds
 import ./report { Count, Report }
 import ./samples { random_runs, settings_of }
 
@@ -77,6 +78,25 @@ test "a token stops working when it's replaced or revoked" {
     expect second.get("/accounts").status() == 401
     expect admin().get("/accounts").json_at("items.1.has_token") == "false"
     expect admin().delete("/accounts/3/token").status() == 404
+  })
+}
+
+test "the admin's token can't be replaced or revoked" {
+  with_server(() => {
+    expect admin().post("/accounts/1/token", "").status() == 201
+    expect admin().delete("/accounts/1/token").status() == 204
+    expect admin().get("/accounts").status() == 200
+  })
+}
+
+test "a retired machine is refused, and its runs stay" {
+  with_server(() => {
+    rig = register("rig")
+    expect submit(rig, "a", "fail").status() == 201
+    expect admin().delete("/accounts/2/token").status() == 204
+    expect submit(rig, "b", "fail").status() == 401
+    expect rig.put("/capabilities", `{}`).status() == 401
+    expect listed("/runs?test=generic/475") == [1]
   })
 }
 
@@ -398,4 +418,26 @@ test "a machine can't see or change what isn't its own" {
     :shared_reply("POST /runs"),
     :shared_table("test"),
   ])
+}
+
+// A machine learns how many runs a test has from its own run's number, and nothing else about them.
+test "a machine can't tell what another one reported" {
+  set_time_limit(5m)
+  two_worlds.run(with_server, worlds => {
+    (rig, pi) = (register("rig"), register("pi"))
+    _ = worlds.secretly_either(
+      owner: admin(),
+      outsiders: [pi, anonymous()],
+      () => submit(rig, "a", "fail cpu=arm"),
+      () => submit(rig, "a", "pass cpu=x86 zip=none"),
+    )
+
+    // It uses the same key, and then uses it again for the same result and for another.
+    for run in ["fail cpu=arm", "fail cpu=arm", "pass cpu=arm"] { _ = submit(pi, "a", run) }
+    worlds.also_get([
+      "/runs?test=generic/475",
+      "/explanations?test=generic/475",
+      "/closest-passes?test=generic/475",
+    ])
+  })
 }
