@@ -8,7 +8,7 @@ import server/verbs { Verbs }
 import ./access { Maintainer, Role }
 import ./queries { read_combination }
 import ./runs { Capabilities, Settings }
-import ./trials
+import ./trials { has_trial, is_right_plan }
 
 pub fn add_routes(edit router: http.Router<Text>) { router.read("GET /experiments", list_able) }
 
@@ -34,14 +34,40 @@ fn list_able(maintainer: Maintainer, rivals: Rivals) -> Experiments {
     select id, name, capabilities from {access.accounts(maintainer)}
     where role = {Role.machine} and token_hash is not null order by id
     """
-  db.each_batch<Registered>(registered, batch => {
-    machines += batch.filter_map(machine => machine.able_to_tell(first, second))
-  })
+  db.each_batch<Registered>(registered, batch => machines += able_among(batch, first, second))
 
   Experiments { machines }
 }
 
+spec fn Registered.can_tell(self, first: Settings, second: Settings) -> Bool {
+  has_trial(@capabilities.value, first, second) or has_trial(@capabilities.value, second, first)
+}
+
+spec fn AbleMachine.describes(
+  self,
+  machine: Registered,
+  first: Settings,
+  second: Settings,
+) -> Bool {
+  @id == machine.id
+    and @name == machine.name
+    and is_right_plan(@only_first, machine.capabilities.value, first, second)
+    and is_right_plan(@only_second, machine.capabilities.value, second, first)
+}
+
+fn able_among(machines: [Registered], first: Settings, second: Settings) -> List<AbleMachine> {
+  // Each machine that can tell the two apart is listed once, with its own runs, and no other is.
+  spec able = machines.filter(machine => machine.can_tell(first, second))
+  claim result.size == able.size
+  claim every at, shown in result { shown.describes(able[at], first, second) }
+
+  machines.filter_map(machine => machine.able_to_tell(first, second))
+}
+
 fn Registered.able_to_tell(self, first: Settings, second: Settings) -> AbleMachine? {
+  claim (result is not none) == @can_tell(first, second)
+  claim if result is some(shown) { shown.describes(self, first, second) }
+
   only_first = trials.plan(@capabilities.value, first, second)
   only_second = trials.plan(@capabilities.value, second, first)
   if only_first is none and only_second is none { return none }

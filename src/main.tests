@@ -9,7 +9,9 @@ import server/rate
 import server/scenarios { Reply, TestClient, anonymous, as_user, kill, start, wait }
 import server/test_db
 import server/two_worlds
+import ./queries
 import ./report { Count, Report }
+import ./runs { Capabilities, Settings, Value }
 import ./samples { random_runs, settings_of }
 
 with scenarios
@@ -458,6 +460,92 @@ test "rival explanations link to the machines that could tell them apart" {
     _ = submit(register("mac"), "trial", "pass cpu=arm zip=none")
     expect report_at(explanations).explanations.map(it => (it.settings, it.separation))
       == [(settings_of("zip=zstd"), 1.0), (settings_of("cpu=arm"), 0.5)]
+  })
+}
+
+// Each machine lists one of these for `cpu`, and one for `zip`.
+const offers: List<List<Text>?> = [none, [], ["0"], ["1"], ["0", "1"], ["2", "0"]]
+
+// Every run that such a machine can try, including those that leave a setting unrecorded.
+fn possible_runs(capabilities: Capabilities) -> List<Settings> {
+  var found: List<Settings> = [Settings()]
+  for name in ["cpu", "zip"] {
+    for run in copy found {
+      for value in capabilities.get(name) else [] {
+        var longer = copy run
+        longer[name] = value
+        found.push(longer)
+      }
+    }
+  }
+
+  found
+}
+
+fn is_trial(run: Settings, matched: Settings, other: Settings) -> Bool {
+  matched.all((name, value) => run.get(name) == value)
+    and other.any((name, value) => run.has(name) and run[name] != value)
+}
+
+data Suggested is json.Json { id: Int, name: Text, only_first: Settings?, only_second: Settings? }
+
+test "the machines that are suggested agree with trying every run on every machine" {
+  set_time_limit(120s)
+  with_server(() => {
+    var active = Map<Text, Capabilities>()
+    _ = register("ann", :maintainer)
+    for at in 0..offers.size * offers.size {
+      // The padding spreads the machines over several of the database's batches.
+      var capabilities = Capabilities()
+      capabilities["padding"] = List.filled(50, Value("x".repeat(128)))
+      if offers[at / offers.size] is some(values) {
+        capabilities["cpu"] = values.map(it => Value(it))
+      }
+
+      if offers[at % offers.size] is some(values) {
+        capabilities["zip"] = values.map(it => Value(it))
+      }
+
+      machine = register("rig {at}")
+      expect machine.put("/capabilities", `{"cpu":["0","1"],"zip":["0","1"]}`).status() == 204
+      expect machine.put("/capabilities", json.encode(capabilities)).status() == 204
+      active["rig {at}"] = capabilities
+
+      // Some are retired, and some of those are given a new token.
+      if at % 4 == 0 {
+        expect admin().delete("/accounts/{at + 3}/token").status() == 204
+      }
+
+      if at % 8 == 0 {
+        expect admin().post("/accounts/{at + 3}/token", "").status() == 201
+      }
+
+      if at % 8 == 4 { active.retain((name, _) => name != "rig {at}") }
+    }
+
+    rivals = ["cpu=0", "cpu=1", "zip=0", "cpu=0 zip=0", "cpu=1 zip=0"].map(it => settings_of(it))
+    for first in rivals {
+      for second in rivals {
+        reply = json.parse(admin().get("/experiments?{queries.rivals_query(first, second)}").body)
+        suggested = reply.at("machines").decode<List<Suggested>>()
+        expect suggested.map(machine => machine.name) == active.keys().filter(name => {
+          possible_runs(active[name])
+            .any(run => is_trial(run, first, second) or is_trial(run, second, first))
+        })
+
+        for machine in suggested {
+          expect machine.name == "rig {machine.id - 3}"
+          possible = possible_runs(active[machine.name])
+          for (shown, matched, other) in [
+            (machine.only_first, first, second),
+            (machine.only_second, second, first),
+          ] {
+            trials = possible.filter(run => is_trial(run, matched, other))
+            expect if shown is some(run) { trials.has(run) } else { trials.is_empty() }
+          }
+        }
+      }
+    }
   })
 }
 

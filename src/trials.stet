@@ -14,6 +14,24 @@ spec fn tells_apart(run: Settings, matched: Settings, other: Settings) -> Bool {
   is_within(matched, run) and rules_out(run, other)
 }
 
+// The machine can try a run that matches one explanation and rules out the other.
+pub spec fn has_trial(capabilities: Capabilities, matched: Settings, other: Settings) -> Bool {
+  any run: Settings {
+    can_try(capabilities, run) and tells_apart(run, matched, other)
+  }
+}
+
+// `planned` is such a run, and it's none only if there's no such run.
+pub spec fn is_right_plan(
+  planned: Settings?,
+  capabilities: Capabilities,
+  matched: Settings,
+  other: Settings,
+) -> Bool {
+  run = planned else return not has_trial(capabilities, matched, other)
+  can_try(capabilities, run) and tells_apart(run, matched, other)
+}
+
 // Returns the settings for a run that matches one explanation and rules out the other, or none if
 // the machine can't try any such run.
 pub fn plan(capabilities: Capabilities, matched: Settings, other: Settings) -> Settings? {
