@@ -4,12 +4,9 @@
 The outcomes are random and the settings have two values each, so the search can skip very little.
 """
 import json
-import os
 import random
-import subprocess
-import time
 
-from service import running
+from service import psql, running
 
 MOST_RUNS = 20_000
 NAMES = [f"{n}".zfill(64) for n in range(64)]
@@ -19,18 +16,6 @@ rng = random.Random(1)
 
 def random_settings():
     return {name: rng.choice(VALUES) for name in NAMES}
-
-
-def psql(command, rows=""):
-    arguments = ["psql", "-q", os.environ["DATABASE_URL"], "-c", command]
-    subprocess.run(arguments, input=rows, text=True, check=True)
-
-
-def timed(service, path):
-    started = time.monotonic()
-    reply = service.get(path)
-    print(f"{path[:40]}: {time.monotonic() - started:.1f} s")
-    return reply
 
 
 with running() as service:
@@ -51,14 +36,14 @@ with running() as service:
     )
     psql(f"update test set run_count = {MOST_RUNS}")
 
-    report = timed(service, "/explanations?test=big&limit=100")
+    report = service.timed("/explanations?test=big&limit=100")
     assert report["failures"]["count"] + report["passes"]["count"] == MOST_RUNS
     assert len(report["explanations"]) == 100
     failures = report["explanations"][0]["failures"]
     assert len(set(service.listed(failures["link"]))) == failures["count"]
-    assert len(timed(service, "/closest-passes?test=big&limit=100")["passes"]) == 100
+    assert len(service.timed("/closest-passes?test=big&limit=100")["passes"]) == 100
 
     submit("one too many")
     status, refusal = service.call("GET", "/explanations?test=big")
     assert (status, refusal["code"]) == (422, "too_many_runs") and "from=2." in refusal["error"], refusal
-    assert timed(service, "/closest-passes?test=big&from=2")["passes"]
+    assert service.timed("/closest-passes?test=big&from=2")["passes"]

@@ -34,6 +34,12 @@ class Service:
         assert status == 200, (path, status, body)
         return body
 
+    def timed(self, path):
+        started = time.monotonic()
+        reply = self.get(path)
+        print(f"{path[:40]}: {time.monotonic() - started:.1f} s")
+        return reply
+
     def register(self, name):
         return self.call("POST", "/accounts", {"name": name, "role": "machine"})[1]
 
@@ -70,3 +76,8 @@ def is_up(service):
         return True
     except OSError:
         return False
+
+
+def psql(command, rows=""):
+    arguments = ["psql", "-q", os.environ["DATABASE_URL"], "-c", command]
+    subprocess.run(arguments, input=rows, text=True, check=True)
