@@ -1,4 +1,4 @@
-import ./samples { random_runs, runs_of, settings_of }
+import ./samples { random_runs, runs_of, runs_with_a_cause, settings_of }
 
 fn closest(lines: [Str], combination: Str = "") -> List<Int> {
   closest_passes(runs_of(lines), settings_of(combination), 10).map(pass => pass.number)
@@ -23,15 +23,17 @@ fn in_common(a: Run, b: Run) -> Int {
   a.settings.keys().count(name => b.settings.has(name) and a.settings[name] == b.settings[name])
 }
 
-test "the closest passes agree with comparing every pair of runs" (seed: u64) {
-  runs = random_runs(seed)
-  failures = runs.filter(run => run.outcome is :fail and run.settings.get("a") == "1")
+fn expect_to_agree_with_every_pair(runs: [Run], combination: Settings) {
+  failures = runs.filter(run => {
+    run.outcome is :fail and combination.all((name, value) => run.settings.get(name) == value)
+  })
+
   passes = runs.filter(run => run.outcome is :pass and not failures.is_empty())
   latest = passes.filter(a => not passes.any(b => b.settings == a.settings and b.number > a.number))
   expected =
     latest.sorted_by(pass => (-failures.sum(failure => in_common(failure, pass)), -pass.number))
 
-  found = closest_passes(runs, settings_of("a=1"), 5)
+  found = closest_passes(runs, combination, 5)
   expect found.map(shown => shown.number) == expected.first_items(5).map(pass => pass.number)
   for shown in found {
     pass = runs[shown.number - 1]
@@ -39,5 +41,20 @@ test "the closest passes agree with comparing every pair of runs" (seed: u64) {
     expect shown.mean_shared == F64(shared.sum()) / F64(failures.size)
     nearest = failures.last_where(failure => shared.max() == in_common(failure, pass))
     expect nearest?.number == shown.closest_failure
+  }
+}
+
+test "the closest passes agree with comparing every pair of runs" (seed: u64) {
+  expect_to_agree_with_every_pair(random_runs(seed), settings_of("a=1"))
+}
+
+test "they also agree for more names, values and runs, and up to three settings" (seed: u64) {
+  set_time_limit(120s)
+  runs = runs_with_a_cause(seed)
+  failure = runs.first_where(run => run.outcome is :fail) else return
+  names = failure.settings.keys()
+  for size in 0..=3 {
+    combination = Map.of(names.first_items(size), name => (name, failure.settings[name]))
+    expect_to_agree_with_every_pair(runs, combination)
   }
 }

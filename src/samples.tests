@@ -38,3 +38,44 @@ pub fn random_runs(seed: u64) -> List<Run> {
 
   runs
 }
+
+// Some of these begin with others, or sort differently as bytes than as words or numbers.
+const awkward_names: List<Text> = [
+  "block", "block.size", "block-size", "Zip", "zip", "10", "9", "_",
+]
+
+const awkward_values: List<Text> = ["4k", "4096", "4", "ARM", "arm", "é", "a=b", "size=4k", " "]
+
+// Returns up to 150 runs over up to seven names, each with up to five values. A few settings cause
+// the failures, with some noise, so failures may be rare or common and the search can skip a lot.
+pub fn runs_with_a_cause(seed: u64) -> List<Run> {
+  var rng = random.new(seed), names = copy awkward_names, values = Map<Text, List<Text>>()
+  rng.shuffle(edit names)
+  for name in names.first_items(3 + rng.below(5)) {
+    var shuffled = copy awkward_values
+    rng.shuffle(edit shuffled)
+    values[name] = shuffled.first_items(1 + rng.below(5))
+  }
+
+  causes = copy names.first_items(1 + rng.below(3))
+  (noise_percent, unrecorded_percent) = ([0, 3, 30][rng.below(3)], [0, 10, 50][rng.below(3)])
+  var runs = List<Run>()
+  for number in 1..=rng.below(151) {
+    // It leans to the first value, so that a cause of three settings comes up.
+    actual = Map.of(values.keys(), name => {
+      (name, values[name][rng.below(2) * rng.below(values[name].size)])
+    })
+
+    is_caused = causes.all(name => actual[name] == values[name][0])
+    has_failed = is_caused != (rng.below(100) < noise_percent)
+    var settings = Settings()
+    rng.shuffle(edit names)
+    for name in names {
+      if actual.has(name) and rng.below(100) >= unrecorded_percent { settings[name] = actual[name] }
+    }
+
+    runs.push(Run { number, outcome: if has_failed { :fail } else { :pass }, settings })
+  }
+
+  runs
+}

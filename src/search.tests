@@ -1,4 +1,5 @@
-import ./samples { random_runs, runs_of, settings_of }
+import ./runs { Outcome }
+import ./samples { random_runs, runs_of, runs_with_a_cause, settings_of }
 
 fn best(lines: [Str], limit: Limit = 100) -> List<Settings> {
   best_combinations(runs_of(lines), limit)
@@ -32,8 +33,12 @@ test "nothing separates runs that all have one outcome" {
 
 type Pairs = List<(Text, Text)>
 
-fn selected_by(pairs: Pairs, runs: [Run]) -> List<Run> {
-  runs.filter(run => pairs.all(((name, value)) => run.settings.get(name) == value))
+// Returns each run's number and outcome.
+fn selected_by(pairs: Pairs, runs: [Run]) -> List<(Int, Outcome)> {
+  runs.filter_map(run => {
+    is_selected = pairs.all(((name, value)) => run.settings.get(name) == value)
+    if is_selected { (run.number, run.outcome) } else { none }
+  })
 }
 
 fn subsets(pairs: Pairs, most: Int) -> List<Pairs> {
@@ -56,7 +61,7 @@ fn model(runs: [Run]) -> List<Settings> {
   var ranked = List<(Int, Int, Int, Pairs)>()
   for combination in subsets(pairs.sorted(), 3) {
     selected = selected_by(combination, runs)
-    failures = selected.count(run => run.outcome is :fail)
+    failures = selected.count(((_, outcome)) => outcome is :fail)
     lead = failures * all_passes - (selected.size - failures) * all_failures
     if lead <= 0 { continue }
 
@@ -68,10 +73,29 @@ fn model(runs: [Run]) -> List<Settings> {
   ranked.sorted().map(entry => Map.of(entry.3, ((name, value)) => (Name(name), Value(value))))
 }
 
-test "the search agrees with trying every combination" (seed: u64) {
-  runs = random_runs(seed)
+fn expect_to_agree_with_model(runs: [Run]) {
   expected = model(runs)
   for limit in [1, 2, 3, 7, 20, 100] {
     expect best_combinations(runs, limit) == expected.first_items(limit)
   }
+}
+
+test "the search agrees with trying every combination" (seed: u64) {
+  expect_to_agree_with_model(random_runs(seed))
+}
+
+test "it also agrees when there's a cause, and more names, values and runs" (seed: u64) {
+  set_time_limit(120s)
+  expect_to_agree_with_model(runs_with_a_cause(seed))
+}
+
+test "a cause is found when none of its settings or pairs separates anything" {
+  var lines = List<Text>()
+  for n in 0..8 {
+    (a, b, c) = (n % 2, n / 2 % 2, n / 4)
+    lines.push("{if (a + b + c) % 2 == 1 { "fail" } else { "pass" }} a={a} b={b} c={c}")
+  }
+
+  expect best(lines.map(line => line[..]))
+    == ["a=0 b=0 c=1", "a=0 b=1 c=0", "a=1 b=0 c=0", "a=1 b=1 c=1"].map(s => settings_of(s))
 }
