@@ -2,61 +2,199 @@
 //
 // The search is exact. It only meets combinations that some run has, so its time is bounded by the
 // runs times the triples in each, however many different values there are.
+part proofs/search
+
 import ./ranking { Candidate, Counts, Limit, Ranking, SettingId }
-import ./runs { Name, Run, Settings, Value }
+import ./runs { Name, Outcome, Run, Settings, Value }
 
 pub const max_combination_size = 3
 
 // Returns them with the best first.
 pub fn best_combinations(runs: [Run], limit: Limit) -> List<Settings> {
-  catalog = settings_of_failures(runs)
-  ids = Map.of_pairs(List.filled_by(catalog.size, id => (catalog[id], SettingId(id))))
-  failures = runs.filter_map(run => if run.outcome is :fail { ids_of(run, ids) } else { none })
-  passes = runs.filter_map(run => if run.outcome is :pass { ids_of(run, ids) } else { none })
-
-  var search = Search {
-    ranking: Ranking(Counts { failures: failures.size, passes: passes.size }, limit),
-    scratch: List.filled(catalog.size, Counts {}),
-  }
-
+  catalog = Catalog(settings_of_failures(runs))
+  failures = catalog.ids_of_each(runs, :fail)
+  passes = catalog.ids_of_each(runs, :pass)
   all = Selected { failures: failures.map(run => run[..]), passes: passes.map(run => run[..]) }
-  for size in 1..=max_combination_size { search.extend([], all, size) }
-
-  search.ranking.best.map(
-    found => Map.of(found.settings, id => (Name(catalog[id].0), Value(catalog[id].1)))
-  )
+  rank(all, catalog.settings.size, limit).best.map(found => catalog.combination(found.settings))
 }
 
 // No other setting can be in a combination that selects a failure.
 fn settings_of_failures(runs: [Run]) -> List<(Str, Str)> {
-  var seen = Set<(Str, Str)>()
-  for run in runs {
-    if run.outcome is :pass { continue }
-    for name, value in run.settings { seen.add((name[..], value[..])) }
+  claim result.all_distinct(setting => setting)
+  claim every run in runs {
+    if run.outcome is :fail {
+      every name, value in run.settings { result.has((name[..], value[..])) }
+    }
   }
+
+  var seen = Set<(Str, Str)>()
+  for done, run in runs {
+    invariant has_settings_of_failures(seen, runs[..done])
+
+    if run.outcome is :pass { continue }
+    for name, value in run.settings {
+      invariant has_settings_of_failures(seen, runs[..done])
+      invariant every key, held in run.settings { _rest.has(key) or seen.has((key[..], held[..])) }
+
+      seen.add((name[..], value[..]))
+    }
+  }
+
+  prove every setting in seen { seen.keys().sorted().has(setting) }
 
   seen.keys().sorted()
 }
 
-fn ids_of(run: Run, ids: Map<(Str, Str), SettingId>) -> List<SettingId> {
-  run.settings.filter_map((name, value) => ids.get((name[..], value[..]))).sorted()
+// A setting's id is its position in `settings`.
+type Catalog { settings: List<(Str, Str)>, ids: Map<(Str, Str), SettingId> }
+  claim every at, setting in @settings { @ids.get(setting) is some(id) and id == at }
+  claim every setting, id in @ids { id < @settings.size and @settings[id] == setting }
+
+fn Catalog.new(take settings: List<(Str, Str)>) -> Catalog {
+  proved require settings.all_distinct(setting => setting)
+  claim result.settings == old settings
+
+  ids = Map.of_pairs(List.filled_by(settings.size, id => (settings[id], SettingId(id))))
+  Catalog { settings, ids }
+}
+
+fn Catalog.ids_of_each(self, runs: [Run], outcome: Outcome) -> List<List<SettingId>> {
+  claim @encodes_each(result.map(ids => ids[..]), runs.filter(run => run.outcome == outcome))
+
+  runs.filter_map(run => if run.outcome == outcome { @ids_of(run.settings) } else { none })
+}
+
+fn Catalog.ids_of(self, recorded: Settings) -> List<SettingId> {
+  claim @encodes(result, recorded)
+
+  var found = List<SettingId>()
+  for name, value in recorded {
+    invariant found.all_distinct(id => id)
+    invariant every id in found { @is_in(id, recorded) and not _rest.has(@settings[id].0) }
+    invariant every key, held in recorded {
+      if not _rest.has(key) and @ids.get((key[..], held[..])) is some(id) { found.has(id) }
+    }
+
+    if @ids.get((name[..], value[..])) is some(id) { found.push(id) }
+  }
+
+  prove every id: SettingId { found.has(id) == @is_in(id, recorded) }
+  found.sort()
+  prove found.all_distinct(id => id)
+  found
+}
+
+fn Catalog.combination(self, ids: [SettingId]) -> Settings {
+  Map.of(ids, id => (Name(@settings[id].0), Value(@settings[id].1)))
 }
 
 // The runs that a combination selects. Each is given as just the settings that come after the
 // combination's last, so that no combination is reached in two orders.
 data Selected { failures: List<[SettingId]> = [], passes: List<[SettingId]> = [] }
 
-// `scratch` has a place for each setting, and is all zeros between calls of `tally`.
+fn rank(all: Selected, setting_count: Size, limit: Limit) -> Ranking {
+  proved require all.is_ascending()
+  claim result.limit == limit
+  claim result.totals.failures == all.failures.size and result.totals.passes == all.passes.size
+  claim every kept in result.best { 1 <= kept.settings.size <= 3 and all.has_counts(kept) }
+  claim every other: Candidate {
+    if 1 <= other.settings.size <= 3 and all.has_counts(other) { result.covers(other) }
+  }
+
+  var search = Search {
+    ranking: Ranking(Counts { failures: all.failures.size, passes: all.passes.size }, limit),
+    scratch: List.filled(setting_count, Counts {}),
+  }
+
+  spec totals = search.ranking.totals
+  for size in 1..=max_combination_size {
+    invariant search.ranking.limit == limit and search.ranking.totals == totals
+    invariant every kept in search.ranking.best {
+      1 <= kept.settings.size <= 3 and all.has_counts(kept)
+    }
+
+    invariant every other: Candidate {
+      if 1 <= other.settings.size < size and all.has_counts(other) { search.ranking.covers(other) }
+    }
+
+    search.extend([], all, size, proof_only(all))
+  }
+
+  search.ranking
+}
+
+// `scratch` has a place for each setting, for `tally` to count in.
 type Search { ranking: Ranking, scratch: List<Counts> }
+  claim every counts in @scratch { counts.failures == 0 and counts.passes == 0 }
+  claim @ranking.totals.failures >= 0 and @ranking.totals.passes >= 0
 
 // Offers the ranking each combination of `size` settings that begins with `chosen` and may be kept.
-fn Search.extend(edit self, chosen: [SettingId], selected: Selected, size: Int) {
+fn Search.extend(
+  edit self,
+  chosen: [SettingId],
+  selected: Selected,
+  size: Int,
+  all: ProofOnly<Selected>,
+) {
   require chosen.size < size <= max_combination_size
+  proved require selected.is_ascending() and selected.is_narrowed(all, chosen)
   decreases size - chosen.size
 
+  claim @ranking.limit == old @ranking.limit and @ranking.totals == old @ranking.totals
+  claim every other: Candidate {
+    if (old @ranking).covers(other) { @ranking.covers(other) }
+  }
+
+  claim every kept in @ranking.best {
+    (old @ranking.best).has(kept) or (kept.settings.size == size and all.has_counts(kept))
+  }
+
+  claim every other: Candidate {
+    if all.is_wanted(other, chosen, size) { @ranking.covers(other) }
+  }
+
   tallies = @tally(selected)
+  prove every other: Candidate {
+    if all.is_wanted(other, chosen, size) { selected.bounds(other, other.settings[chosen.size]) }
+  } by {
+    next_setting_bounds(all, selected, chosen, other)
+  }
+
+  spec start = @ranking
+  prove every other: Candidate {
+    if other.counts.failures == 0 and other.counts.passes >= 0 {
+      other.counts.lead(start.totals) <= 0
+    }
+  } by {
+    lead_is_at_most(other.counts, 0, start.totals)
+  }
+
   if chosen.size + 1 == size {
-    for (id, counts) in tallies {
+    for at, (id, counts) in tallies {
+      invariant @ranking.limit == start.limit and @ranking.totals == start.totals
+      invariant every other: Candidate {
+        if start.covers(other) { @ranking.covers(other) }
+      }
+
+      invariant every kept in @ranking.best {
+        start.best.has(kept) or (kept.settings.size == size and all.has_counts(kept))
+      }
+
+      invariant every other: Candidate {
+        every i in 0..at {
+          if all.is_wanted(other, chosen, size) and other.settings[chosen.size] == tallies[i].0 {
+            @ranking.covers(other)
+          }
+        }
+      }
+
+      proof narrows_by_one(all, selected, chosen, id)
+      prove every other: Candidate {
+        if all.is_wanted(other, chosen, size) and other.settings[chosen.size] == id {
+          other.settings == chosen + [id] and other.counts == counts
+        }
+      }
+
       if @ranking.may_keep(counts, size) {
         @ranking.offer(Candidate { settings: chosen + [id], counts })
       }
@@ -69,48 +207,178 @@ fn Search.extend(edit self, chosen: [SettingId], selected: Selected, size: Int) 
     if @is_promising(counts.failures, size) { id } else { none }
   })
 
-  for id, narrowed in selected.narrowed_by_each(promising) {
+  prove every other: Candidate {
+    if all.is_wanted(other, chosen, size) {
+      promising.has(other.settings[chosen.size]) or start.covers(other)
+    }
+  }
+
+  groups = selected.narrowed_by_each(promising)
+  for id, narrowed in groups {
+    invariant @ranking.limit == start.limit and @ranking.totals == start.totals
+    invariant every other: Candidate {
+      if start.covers(other) { @ranking.covers(other) }
+    }
+
+    invariant every kept in @ranking.best {
+      start.best.has(kept) or (kept.settings.size == size and all.has_counts(kept))
+    }
+
+    invariant every other: Candidate {
+      if all.is_wanted(other, chosen, size) and not _rest.has(other.settings[chosen.size]) {
+        @ranking.covers(other)
+      }
+    }
+
+    proof narrows_by_one(all, selected, chosen, id)
+    prove every other: Candidate {
+      if all.is_wanted(other, chosen, size) and other.settings[chosen.size] == id {
+        all.is_wanted(other, chosen + [id], size)
+      }
+    }
+
     // The ranking may have improved since.
-    if @is_promising(narrowed.failures.size, size) { @extend(chosen + [id], narrowed, size) }
+    if @is_promising(narrowed.failures.size, size) { @extend(chosen + [id], narrowed, size, all) }
   }
 }
 
 // At best, more settings keep all of these failures and lose every pass.
 fn Search.is_promising(self, failures: Int, size: Int) -> Bool {
+  claim every other: Candidate {
+    if not result
+        and other.settings.size == size
+        and other.counts.failures <= failures
+        and other.counts.passes >= 0 {
+      @ranking.outranks(other)
+    }
+  } by {
+    lead_is_at_most(other.counts, failures, @ranking.totals)
+  }
+
   @ranking.may_keep(Counts { failures, passes: 0 }, size)
 }
 
 // Counts the selected runs that have each setting, for the settings that a selected failure has.
 fn Search.tally(edit self, selected: Selected) -> List<(SettingId, Counts)> {
+  proved require selected.is_ascending()
+  claim identical(@ranking, old @ranking)
+  claim every (id, counts) in result {
+    counts.failures == count_with(selected.failures, id)
+      and counts.passes == count_with(selected.passes, id)
+  }
+
+  claim every id: SettingId {
+    if count_with(selected.failures, id) > 0 {
+      any entry in result { entry.0 == id }
+    }
+  }
+
   var seen = List<SettingId>()
-  for run in selected.failures {
-    for id in run {
+  for done, run in selected.failures {
+    invariant is_list_of_counted(seen, @scratch)
+    invariant every id: SettingId {
+      failures_at(@scratch, id) == count_with(selected.failures[..done], id)
+    }
+
+    invariant every counts in @scratch { counts.passes == 0 and counts.failures >= 0 }
+
+    for at, id in run {
+      invariant is_list_of_counted(seen, @scratch)
+      invariant every other: SettingId {
+        failures_at(@scratch, other)
+          == count_with(selected.failures[..done], other) + Int(run[..at].has(other))
+      }
+
+      invariant every counts in @scratch { counts.passes == 0 and counts.failures >= 0 }
+
       if @scratch[id].failures == 0 { seen.push(id) }
       @scratch[id].failures += 1
     }
   }
 
-  for run in selected.passes {
-    for id in run {
+  spec counted = @scratch
+  for done, run in selected.passes {
+    invariant @scratch.size == counted.size
+    invariant every i, counts in @scratch {
+      counts.failures == counted[i].failures and (counts.failures > 0 or counts.passes == 0)
+    }
+
+    invariant every id in seen {
+      @scratch[id].passes == count_with(selected.passes[..done], id)
+    }
+
+    for at, id in run {
+      invariant @scratch.size == counted.size
+      invariant every i, counts in @scratch {
+        counts.failures == counted[i].failures and (counts.failures > 0 or counts.passes == 0)
+      }
+
+      invariant every other in seen {
+        @scratch[other].passes
+          == count_with(selected.passes[..done], other) + Int(run[..at].has(other))
+      }
+
       if @scratch[id].failures > 0 { @scratch[id].passes += 1 }
     }
   }
 
+  spec full = @scratch
   var tallies = List<(SettingId, Counts)>()
-  for id in seen { tallies.push((id, replace(edit @scratch[id], Counts {}))) }
+  for at, id in seen {
+    invariant @scratch.size == full.size and tallies.size == at
+    invariant every i in 0..at { tallies[i].0 == seen[i] and tallies[i].1 == full[seen[i]] }
+    invariant every i in at..seen.size { @scratch[seen[i]] == full[seen[i]] }
+    invariant every i, counts in @scratch {
+      counts == Counts {} or any k in at..seen.size { seen[k] == i }
+    }
+
+    tallies.push((id, replace(edit @scratch[id], Counts {})))
+  }
+
   tallies
 }
 
 fn Selected.narrowed_by_each(self, ids: [SettingId]) -> Map<SettingId, Selected> {
+  proved require @is_ascending()
+  claim every id in ids { result.has(id) }
+  claim every id, group in result {
+    group.failures == after_each(@failures, id) and group.passes == after_each(@passes, id)
+  }
+
   var groups = Map.of(ids, id => (id, Selected {}))
-  for run in @failures {
+  for done, run in @failures {
+    invariant every id in ids { groups.has(id) }
+    invariant every id, group in groups {
+      group.failures == after_each(@failures[..done], id) and group.passes.is_empty()
+    }
+
     for at, id in run {
+      invariant every other in ids { groups.has(other) }
+      invariant every other, group in groups {
+        group.failures == after_each(@failures[..done + Int(run[..at].has(other))], other)
+          and group.passes.is_empty()
+      }
+
+      proof after_one_more(@failures, done, at)
       if edit groups.get(id) is some(group) { group.failures.push(run[at + 1..]) }
     }
   }
 
-  for run in @passes {
+  for done, run in @passes {
+    invariant every id in ids { groups.has(id) }
+    invariant every id, group in groups {
+      group.failures == after_each(@failures, id)
+        and group.passes == after_each(@passes[..done], id)
+    }
+
     for at, id in run {
+      invariant every other in ids { groups.has(other) }
+      invariant every other, group in groups {
+        group.passes == after_each(@passes[..done + Int(run[..at].has(other))], other)
+          and group.failures == after_each(@failures, other)
+      }
+
+      proof after_one_more(@passes, done, at)
       if edit groups.get(id) is some(group) { group.passes.push(run[at + 1..]) }
     }
   }
