@@ -32,6 +32,8 @@ pub spec fn is_within(part: Settings, whole: Settings) -> Bool {
   every name, value in part { whole.get(name) == value }
 }
 
+pub spec fn is_same(a: Settings, b: Settings) -> Bool { is_within(a, b) and is_within(b, a) }
+
 pub fn Run.matches(self, combination: Settings) -> Bool {
   claim result == is_within(combination, @settings)
 
@@ -43,8 +45,12 @@ pub fn Run.matches(self, combination: Settings) -> Bool {
   combination.all((name, value) => @settings.get(name) == value)
 }
 
+pub spec fn selected_count(runs: [Run], outcome: Outcome, combination: Settings) -> Int {
+  runs.count(run => run.outcome == outcome and is_within(combination, run.settings))
+}
+
 pub fn count_matching(runs: [Run], outcome: Outcome, combination: Settings) -> Int {
-  claim result == runs.count(run => run.outcome == outcome and is_within(combination, run.settings))
+  claim result == selected_count(runs, outcome, combination)
 
   runs.count(run => run.outcome == outcome and run.matches(combination))
 }

@@ -5,17 +5,83 @@
 part proofs/search
 
 import ./ranking { Candidate, Counts, Limit, Ranking, SettingId }
-import ./runs { Name, Outcome, Run, Settings, Value }
+import ./runs {
+  Name, Outcome, Run, Settings, Value, has_no_simpler_form, is_same, is_within, selected_count,
+}
 
 pub const max_combination_size = 3
 
+// The share of the failures that it selects, less the share of the passes, times both totals.
+pub spec fn lead_of(combination: Settings, runs: [Run]) -> Int {
+  ranking.lead(
+    selected_count(runs, :fail, combination),
+    selected_count(runs, :pass, combination),
+    runs.count(run => run.outcome is :fail),
+    runs.count(run => run.outcome is :pass),
+  )
+}
+
+// A better lead wins, then fewer settings, and then more failures.
+pub spec fn is_as_good(a: Settings, b: Settings, runs: [Run]) -> Bool {
+  (lead_of(a, runs), b.size, selected_count(runs, :fail, a))
+    >= (lead_of(b, runs), a.size, selected_count(runs, :fail, b))
+}
+
+// It belongs in a report that has room for it.
+pub spec fn is_worth_showing(combination: Settings, runs: [Run]) -> Bool {
+  combination.size <= 3
+    and lead_of(combination, runs) > 0
+    and has_no_simpler_form(combination, runs)
+}
+
 // Returns them with the best first.
 pub fn best_combinations(runs: [Run], limit: Limit) -> List<Settings> {
+  claim result.size <= limit
+  claim every found in result { 1 <= found.size <= 3 and lead_of(found, runs) > 0 }
+  claim every j in 0..result.size {
+    every i in 0..j {
+      is_as_good(result[i], result[j], runs) and not is_same(result[i], result[j])
+    }
+  }
+
+  claim every other: Settings {
+    if is_worth_showing(other, runs) { is_shown_or_outranked(other, result, runs, limit) }
+  }
+
   catalog = Catalog(settings_of_failures(runs))
   failures = catalog.ids_of_each(runs, :fail)
   passes = catalog.ids_of_each(runs, :pass)
   all = Selected { failures: failures.map(run => run[..]), passes: passes.map(run => run[..]) }
-  rank(all, catalog.settings.size, limit).best.map(found => catalog.combination(found.settings))
+  ranked = rank(all, catalog.settings.size, limit)
+  prove catalog.encodes_all(all, runs) and are_totals_of(ranked.totals, runs)
+  prove every kept in ranked.best { catalog.is_combination(kept.settings) } by {
+    kept_is_combination(catalog, all, runs, kept, ranked.totals)
+  }
+
+  best = ranked.best.map(found => catalog.combination(found.settings))
+  prove every at, kept in ranked.best { catalog.describes(kept, best[at], runs) } by {
+    kept_is_combination(catalog, all, runs, kept, ranked.totals)
+    ids_select_the_same_runs(catalog, all, runs, kept.settings, best[at])
+  }
+
+  proof ranking_carries_over(catalog, runs, ranked, best)
+  prove every other: Settings {
+    if is_worth_showing(other, runs) { is_shown_or_outranked(other, best, runs, limit) }
+  } by {
+    nothing_better_is_missing(catalog, all, runs, ranked, best, other)
+  }
+
+  best
+}
+
+pub spec fn is_shown_or_outranked(
+  other: Settings,
+  shown: [Settings],
+  runs: [Run],
+  limit: Int,
+) -> Bool {
+  (any found in shown { is_same(found, other) })
+    or (shown.size == limit and every found in shown { is_as_good(found, other, runs) })
 }
 
 // No other setting can be in a combination that selects a failure.
@@ -85,6 +151,9 @@ fn Catalog.ids_of(self, recorded: Settings) -> List<SettingId> {
 }
 
 fn Catalog.combination(self, ids: [SettingId]) -> Settings {
+  proved require @is_combination(ids)
+  claim result.size == ids.size and @spells(ids, result)
+
   Map.of(ids, id => (Name(@settings[id].0), Value(@settings[id].1)))
 }
 

@@ -130,3 +130,353 @@ spec fn has_settings_of_failures(seen: Set<(Str, Str)>, runs: [Run]) -> Bool {
     }
   }
 }
+
+spec fn Catalog.encodes_all(self, all: Selected, runs: [Run]) -> Bool {
+  @encodes_each(all.failures, with_outcome(runs, :fail))
+    and @encodes_each(all.passes, with_outcome(runs, :pass))
+}
+
+spec fn with_outcome(runs: [Run], outcome: Outcome) -> [Run] {
+  runs.filter(run => run.outcome == outcome)
+}
+
+spec fn are_totals_of(totals: Counts, runs: [Run]) -> Bool {
+  totals.failures == runs.count(run => run.outcome is :fail)
+    and totals.passes == runs.count(run => run.outcome is :pass)
+}
+
+// No two of these settings have the same name.
+spec fn Catalog.is_combination(self, ids: [SettingId]) -> Bool {
+  (every id in ids { id < @settings.size }) and ids.all_distinct(id => @settings[id].0)
+}
+
+// `ids` are those of the combination's settings, and all of those are in the catalog.
+spec fn Catalog.spells(self, ids: [SettingId], combination: Settings) -> Bool {
+  (every id in ids { @is_in(id, combination) }) and every name, value in combination {
+    any id in ids { @settings.get(id) == (name[..], value[..]) }
+  }
+}
+
+spec fn Catalog.describes(self, candidate: Candidate, combination: Settings, runs: [Run]) -> Bool {
+  @spells(candidate.settings, combination)
+    and candidate.settings.size == combination.size
+    and candidate.counts.failures == selected_count(runs, :fail, combination)
+    and candidate.counts.passes == selected_count(runs, :pass, combination)
+}
+
+// ## Narrowing by ids selects the runs that have them
+
+spec fn has_in_order(run: [SettingId], ids: [SettingId]) -> Bool {
+  ascends(ids) and every id in ids { run.has(id) }
+}
+
+proof fn rest_has_the_others(run: [SettingId], at: Int, ids: [SettingId]) {
+  require ascends(run), 0 <= at < run.size
+  claim has_in_order(run[at + 1..], ids) == has_in_order(run, [run[at]] + ids)
+
+  spec longer = [run[at]] + ids
+  prove every i, id in ids { longer[i + 1] == id }
+  prove every id in ids { run[at + 1..].has(id) == (run.has(id) and id > run[at]) }
+  prove ascends(longer) == (ascends(ids) and every id in ids { id > run[at] })
+}
+
+proof fn after_each_keeps_count(runs: [[SettingId]], id: SettingId, ids: [SettingId]) {
+  require every run in runs { ascends(run) }
+  claim after_each(runs, id).count(rest => has_in_order(rest, ids))
+    == runs.count(run => has_in_order(run, [id] + ids))
+
+  if runs.last() is some(last) {
+    after_each_keeps_count(runs[..runs.size - 1], id, ids)
+    prove ([id] + ids)[0] == id
+    if last.find(id) is some(at) { rest_has_the_others(last, at, ids) }
+  }
+}
+
+proof fn narrow_keeps_count(runs: [[SettingId]], chosen: [SettingId], ids: [SettingId]) {
+  require every run in runs { ascends(run) }
+  claim every rest in narrow(runs, chosen) { ascends(rest) }
+  claim narrow(runs, chosen).count(rest => has_in_order(rest, ids))
+    == runs.count(run => has_in_order(run, chosen + ids))
+
+  if chosen.last() is some(last) {
+    spec earlier = chosen[..chosen.size - 1]
+    narrow_keeps_count(runs, earlier, [last] + ids)
+    after_each_keeps_count(narrow(runs, earlier), last, ids)
+    prove earlier + ([last] + ids) == chosen + ids
+  }
+}
+
+proof fn narrow_counts(runs: [[SettingId]], ids: [SettingId]) {
+  require every run in runs { ascends(run) }
+  claim narrow(runs, ids).size == runs.count(run => has_in_order(run, ids))
+
+  narrow_keeps_count(runs, ids, [])
+}
+
+proof fn ids_match_the_same(
+  catalog: Catalog,
+  run: [SettingId],
+  recorded: Settings,
+  ids: [SettingId],
+  combination: Settings,
+) {
+  require catalog.encodes(run, recorded), ascends(ids), catalog.spells(ids, combination)
+  claim has_in_order(run, ids) == is_within(combination, recorded)
+}
+
+proof fn ids_count_the_same(
+  catalog: Catalog,
+  encoded: [[SettingId]],
+  runs: [Run],
+  ids: [SettingId],
+  combination: Settings,
+) {
+  require catalog.encodes_each(encoded, runs), ascends(ids), catalog.spells(ids, combination)
+  claim encoded.count(run => has_in_order(run, ids))
+    == runs.count(run => is_within(combination, run.settings))
+
+  if runs.size > 0 {
+    spec last = runs.size - 1
+    ids_count_the_same(catalog, encoded[..last], runs[..last], ids, combination)
+    ids_match_the_same(catalog, encoded[last], runs[last].settings, ids, combination)
+  }
+}
+
+proof fn ids_select_the_same_runs(
+  catalog: Catalog,
+  all: Selected,
+  runs: [Run],
+  ids: [SettingId],
+  combination: Settings,
+) {
+  require catalog.encodes_all(all, runs), ascends(ids), catalog.spells(ids, combination)
+  claim narrow(all.failures, ids).size == selected_count(runs, :fail, combination)
+  claim narrow(all.passes, ids).size == selected_count(runs, :pass, combination)
+
+  narrow_counts(all.failures, ids)
+  narrow_counts(all.passes, ids)
+  ids_count_the_same(catalog, all.failures, with_outcome(runs, :fail), ids, combination)
+  ids_count_the_same(catalog, all.passes, with_outcome(runs, :pass), ids, combination)
+}
+
+// ## From the ranking to the answer
+
+proof fn a_lead_needs_a_failure(failures: Int, passes: Int, all_failures: Int, all_passes: Int) {
+  require failures >= 0,
+    passes >= 0,
+    all_failures >= 0,
+    ranking.lead(failures, passes, all_failures, all_passes) > 0
+  claim failures > 0
+  claim failures != all_failures or passes != all_passes
+}
+
+proof fn names_differ(catalog: Catalog, ids: [SettingId], settings: Settings) {
+  require ascends(ids), every id in ids { catalog.is_in(id, settings) }
+  claim catalog.is_combination(ids)
+  claim ids.size <= settings.size
+
+  prove catalog.is_combination(ids)
+
+  pigeonhole(ids, id => catalog.settings[id].0, settings.entry_list().map(entry => entry.key[..]))
+}
+
+// Some failure has all of a kept candidate's settings.
+proof fn kept_is_combination(
+  catalog: Catalog,
+  all: Selected,
+  runs: [Run],
+  kept: Candidate,
+  totals: Counts,
+) {
+  require catalog.encodes_all(all, runs), are_totals_of(totals, runs)
+  require all.has_counts(kept), kept.counts.lead(totals) > 0
+  claim ascends(kept.settings) and catalog.is_combination(kept.settings)
+
+  a_lead_needs_a_failure(kept.counts.failures, kept.counts.passes, totals.failures, totals.passes)
+  narrow_counts(all.failures, kept.settings)
+  if all.failures.find_where(run => has_in_order(run, kept.settings)) is some(at) {
+    names_differ(catalog, kept.settings, with_outcome(runs, :fail)[at].settings)
+  }
+}
+
+spec fn Catalog.describes_each(self, ranked: Ranking, best: [Settings], runs: [Run]) -> Bool {
+  are_totals_of(ranked.totals, runs)
+    and best.size == ranked.best.size
+    and every at, kept in ranked.best { @describes(kept, best[at], runs) }
+}
+
+proof fn same_ids_same_settings(
+  catalog: Catalog,
+  a: [SettingId],
+  b: [SettingId],
+  first: Settings,
+  second: Settings,
+) {
+  require catalog.spells(a, first), catalog.spells(b, second)
+  claim (every id in a { b.has(id) }) == is_within(first, second)
+}
+
+// A combination selects all the runs that a longer one does, so equal counts mean the same runs.
+proof fn within_selects_more(runs: [Run], outcome: Outcome, part: Settings, whole: Settings) {
+  require is_within(part, whole)
+  claim selected_count(runs, outcome, part) >= selected_count(runs, outcome, whole)
+  claim if selected_count(runs, outcome, part) == selected_count(runs, outcome, whole) {
+    every run in runs {
+      if run.outcome == outcome and is_within(part, run.settings) { is_within(whole, run.settings) }
+    }
+  }
+
+  if runs.size > 0 {
+    within_selects_more(runs[..runs.size - 1], outcome, part, whole)
+  }
+}
+
+proof fn within_is_no_larger(part: Settings, whole: Settings) {
+  require is_within(part, whole)
+  claim part.size <= whole.size
+
+  pigeonhole(part.entry_list(), entry => entry.key, whole.entry_list().map(entry => entry.key))
+}
+
+proof fn same_stands_for(
+  catalog: Catalog,
+  runs: [Run],
+  a: Candidate,
+  b: Candidate,
+  first: Settings,
+  second: Settings,
+) {
+  require catalog.describes(a, first, runs),
+    catalog.describes(b, second, runs),
+    is_same(first, second)
+  claim a.stands_for(b)
+
+  same_ids_same_settings(catalog, a.settings, b.settings, first, second)
+  within_is_no_larger(first, second)
+  within_selects_more(runs, :fail, first, second)
+  within_selects_more(runs, :fail, second, first)
+  within_selects_more(runs, :pass, first, second)
+  within_selects_more(runs, :pass, second, first)
+}
+
+proof fn ranking_carries_over(catalog: Catalog, runs: [Run], ranked: Ranking, best: [Settings]) {
+  require catalog.describes_each(ranked, best, runs)
+  claim every found in best { lead_of(found, runs) > 0 }
+  claim every j in 0..best.size {
+    every i in 0..j { is_as_good(best[i], best[j], runs) }
+  }
+
+  claim every j in 0..best.size {
+    every i in 0..j { not is_same(best[i], best[j]) }
+  } by {
+    if is_same(best[i], best[j]) {
+      same_stands_for(catalog, runs, ranked.best[i], ranked.best[j], best[i], best[j])
+      same_stands_for(catalog, runs, ranked.best[j], ranked.best[i], best[j], best[i])
+    }
+  }
+}
+
+spec fn Catalog.ids_within(self, run: [SettingId], combination: Settings) -> [SettingId] {
+  claim every id: SettingId { result.has(id) == (run.has(id) and @is_in(id, combination)) }
+  claim if ascends(run) { ascends(result) }
+
+  run.filter(id => @is_in(id, combination))
+}
+
+spec fn Catalog.has_each(self, settings: Settings) -> Bool {
+  every name, value in settings { @settings.has((name[..], value[..])) }
+}
+
+// A combination that selects a failure can be spelled with some of that failure's ids.
+proof fn failure_spells_it(
+  catalog: Catalog,
+  run: [SettingId],
+  recorded: Settings,
+  combination: Settings,
+) {
+  require catalog.encodes(run, recorded),
+    catalog.has_each(recorded),
+    is_within(combination, recorded)
+  claim catalog.spells(catalog.ids_within(run, combination), combination)
+
+  prove every name, value in combination {
+    catalog.ids.get((name[..], value[..])) is some(id)
+      and catalog.is_in(id, recorded)
+      and catalog.is_in(id, combination)
+  }
+}
+
+proof fn a_spelling_is_not_empty(catalog: Catalog, ids: [SettingId], combination: Settings) {
+  require catalog.spells(ids, combination), combination.size > 0
+  claim ids.size > 0
+
+  prove combination.has(combination.entry_list()[0].key)
+}
+
+proof fn covered_is_shown_or_outranked(
+  catalog: Catalog,
+  runs: [Run],
+  ranked: Ranking,
+  best: [Settings],
+  candidate: Candidate,
+  other: Settings,
+) {
+  require catalog.describes_each(ranked, best, runs), is_worth_showing(other, runs)
+  require catalog.spells(candidate.settings, other), candidate.settings.size <= other.size
+  require candidate.counts.failures == selected_count(runs, :fail, other)
+  require candidate.counts.passes == selected_count(runs, :pass, other)
+  require ranked.covers(candidate)
+  claim is_shown_or_outranked(other, best, runs, ranked.limit)
+
+  if ranked.best.find_where(kept => kept.stands_for(candidate)) is some(at) {
+    same_ids_same_settings(catalog, ranked.best[at].settings, candidate.settings, best[at], other)
+    within_selects_more(runs, :fail, best[at], other)
+    within_selects_more(runs, :pass, best[at], other)
+    prove every run in runs {
+      if is_within(best[at], run.settings) { is_within(other, run.settings) }
+    }
+
+    prove is_same(best[at], other)
+  } else {
+    prove every i, kept in ranked.best { kept.is_as_good_as(candidate, ranked.totals) }
+    prove every i, found in best { is_as_good(found, other, runs) }
+  }
+}
+
+proof fn nothing_better_is_missing(
+  catalog: Catalog,
+  all: Selected,
+  runs: [Run],
+  ranked: Ranking,
+  best: [Settings],
+  other: Settings,
+) {
+  require catalog.encodes_all(all, runs), catalog.describes_each(ranked, best, runs)
+  require every run in runs {
+    if run.outcome is :fail { catalog.has_each(run.settings) }
+  }
+
+  require every candidate: Candidate {
+    if 1 <= candidate.settings.size <= 3 and all.has_counts(candidate) { ranked.covers(candidate) }
+  }
+
+  require is_worth_showing(other, runs)
+  claim is_shown_or_outranked(other, best, runs, ranked.limit)
+
+  spec failures = selected_count(runs, :fail, other)
+  spec passes = selected_count(runs, :pass, other)
+  a_lead_needs_a_failure(failures, passes, ranked.totals.failures, ranked.totals.passes)
+  prove other.size > 0
+  spec failed = with_outcome(runs, :fail)
+  prove any run in failed { is_within(other, run.settings) }
+  if failed.find_where(run => is_within(other, run.settings)) is some(at) {
+    failure_spells_it(catalog, all.failures[at], failed[at].settings, other)
+    spec ids = catalog.ids_within(all.failures[at], other)
+    names_differ(catalog, ids, other)
+    ids_select_the_same_runs(catalog, all, runs, ids, other)
+    spec candidate = Candidate { settings: ids, counts: Counts { failures, passes } }
+    a_spelling_is_not_empty(catalog, ids, other)
+    prove ranked.covers(candidate)
+    covered_is_shown_or_outranked(catalog, runs, ranked, best, candidate, other)
+  }
+}
