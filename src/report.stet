@@ -4,9 +4,10 @@ import json { Json }
 import ./queries { Window }
 import ./ranking { Counts, Limit }
 import ./runs {
-  Outcome, Run, Settings, count_matching, has_no_simpler_form, is_within, needs_every_setting,
+  Outcome, Run, Settings, count_matching, has_no_simpler_form, is_same, is_within,
+  needs_every_setting,
 }
-import ./search
+import ./search { is_as_good, is_shown_or_outranked, is_worth_showing }
 
 // `link` lists the runs that were counted.
 pub data Count is Json { count: Int, link: Text }
@@ -33,6 +34,15 @@ spec fn counts_exactly(shown: Count, runs: [Run], outcome: Outcome, combination:
   shown.count == runs.count(run => run.outcome == outcome and is_within(combination, run.settings))
 }
 
+// This is failures / all_failures - passes / all_passes, over one denominator.
+spec fn Explanation.has_separation(self, all_failures: Int, all_passes: Int) -> Bool {
+  identical(
+    @separation,
+    F64(@failures.count * all_passes - @passes.count * all_failures)
+      / F64(all_failures * all_passes),
+  )
+}
+
 // `runs` are those in `window`.
 pub fn report_on(window: Window, runs: [Run], limit: Limit) -> Report {
   claim result.failures.count == runs.count(run => run.outcome is :fail)
@@ -43,6 +53,32 @@ pub fn report_on(window: Window, runs: [Run], limit: Limit) -> Report {
   }
 
   claim every shown in result.explanations { has_no_simpler_form(shown.settings, runs) }
+
+  // `separation` follows from the counts that are shown.
+  claim every shown in result.explanations {
+    shown.has_separation(result.failures.count, result.passes.count)
+  }
+
+  // Each has one to three settings, and selects a larger share of the failures than of the passes.
+  claim every shown in result.explanations {
+    1 <= shown.settings.size <= 3
+      and shown.failures.count * result.passes.count > shown.passes.count * result.failures.count
+  }
+
+  // The best comes first, and none is shown twice.
+  spec combinations = result.explanations.map(shown => shown.settings)
+  claim every j in 0..combinations.size {
+    every i in 0..j {
+      is_as_good(combinations[i], combinations[j], runs)
+        and not is_same(combinations[i], combinations[j])
+    }
+  }
+
+  // One that belongs here is only left out if the report is full of others that are as good.
+  claim result.explanations.size <= limit
+  claim every other: Settings {
+    if is_worth_showing(other, runs) { is_shown_or_outranked(other, combinations, runs, limit) }
+  }
 
   failures = count_of(window, runs, :fail, Settings())
   passes = count_of(window, runs, :pass, Settings())
