@@ -1,7 +1,7 @@
 // Finds the passing runs that come closest to the failures which a combination selects.
 import json { Json }
 import ./ranking { Limit }
-import ./runs { Name, Run, Settings, Value }
+import ./runs { Name, Run, Settings, Value, is_within }
 
 // A side is none if that run didn't record the setting.
 pub data Difference { failure: Value?, pass: Value? }
@@ -17,18 +17,87 @@ pub data ClosePass is Json {
 
 data Scored { pass: read Run, shared: Int }
 
+spec fn is_selected_failure(run: Run, combination: Settings) -> Bool {
+  run.outcome is :fail and is_within(combination, run.settings)
+}
+
+// How many settings they both recorded, with the same value.
+spec fn overlap(pass: Settings, failure: Settings) -> Int {
+  pass.entry_list().count(entry => failure.get(entry.key) == entry.value)
+}
+
+// A setting that only one of them recorded is a difference too.
+spec fn are_differences(shown: Map<Name, Difference>, failure: Settings, pass: Settings) -> Bool {
+  (every name: Name { shown.has(name) == (failure.get(name) != pass.get(name)) })
+    and every name, sides in shown {
+      sides.failure == failure.get(name) and sides.pass == pass.get(name)
+    }
+}
+
+spec fn ClosePass.is_about(self, pass: Run) -> Bool {
+  pass.outcome is :pass and @number == pass.number and identical(@settings, pass.settings)
+}
+
+spec fn ClosePass.is_compared_with(self, failure: Run) -> Bool {
+  @closest_failure == failure.number and are_differences(@differences, failure.settings, @settings)
+}
+
 // Returns the closest first, and the latest among equals. Machines repeat their runs, so one pass
 // stands for all that have the same settings.
 pub fn closest_passes(runs: [Run], combination: Settings, limit: Limit) -> List<ClosePass> {
+  claim result.size <= limit
+  claim result.is_empty()
+    == not (runs.any(run => run.outcome is :pass)
+      and runs.any(run => is_selected_failure(run, combination)))
+
+  // Each is one of the passes.
+  claim every shown in result {
+    any run in runs { shown.is_about(run) }
+  }
+
+  // Its differences are from a failure that the combination selects, and no other of those is
+  // closer.
+  claim every shown in result {
+    any failure in runs {
+      is_selected_failure(failure, combination)
+        and shown.is_compared_with(failure)
+        and every other in runs {
+          if is_selected_failure(other, combination) {
+            overlap(shown.settings, other.settings) <= overlap(shown.settings, failure.settings)
+          }
+        }
+    }
+  }
+
+  failures = selected_failures(runs, combination)
+  if failures.is_empty() { return [] }
+  first_distinct(by_similarity(runs, failures), limit).map(scored => compare(scored, failures))
+}
+
+fn selected_failures(runs: [Run], combination: Settings) -> List<read Run> {
+  claim identical(result, runs.filter(run => is_selected_failure(run, combination)))
+
   var failures = List<read Run>()
   for run in runs {
     if run.outcome is :fail and run.matches(combination) { failures.push(run) }
   }
 
-  if failures.is_empty() { return [] }
+  failures
+}
+
+fn first_distinct(sorted: [Scored], limit: Limit) -> List<Scored> {
+  claim result.size <= limit and result.is_empty() == sorted.is_empty()
+  claim every kept in result {
+    any entry in sorted { identical(kept, entry) }
+  }
 
   var chosen = List<Scored>()
-  for next in by_similarity(runs, failures) {
+  for at, next in sorted {
+    invariant chosen.size <= limit and chosen.is_empty() == (at == 0)
+    invariant every kept in chosen {
+      any entry in sorted { identical(kept, entry) }
+    }
+
     if chosen.size == limit { break }
     is_repeat = chosen.any(
       earlier => earlier.shared == next.shared and earlier.pass.settings == next.pass.settings
@@ -36,12 +105,20 @@ pub fn closest_passes(runs: [Run], combination: Settings, limit: Limit) -> List<
     if not is_repeat { chosen.push(next) }
   }
 
-  chosen.map(scored => compare(scored, failures))
+  chosen
 }
 
 // Scores each pass by the settings that it shares with each failure, added up. Counting the
 // failures for each setting first avoids comparing every pair of runs.
 fn by_similarity(runs: [Run], failures: [read Run]) -> List<Scored> {
+  claim every entry in result {
+    entry.pass.outcome is :pass and any run in runs { identical(run, entry.pass) }
+  }
+
+  claim every run in runs {
+    run.outcome is :fail or any entry in result { identical(run, entry.pass) }
+  }
+
   var failures_with = Map<(Str, Str), Int>()
   for failure in failures {
     for name, value in failure.settings { failures_with.increment((name[..], value[..])) }
@@ -60,9 +137,16 @@ fn by_similarity(runs: [Run], failures: [read Run]) -> List<Scored> {
 }
 
 fn compare(scored: Scored, failures: [read Run]) -> ClosePass {
+  claim result.number == scored.pass.number and identical(result.settings, scored.pass.settings)
+  claim any failure in failures {
+    result.is_compared_with(failure) and every other in failures {
+      overlap(result.settings, other.settings) <= overlap(result.settings, failure.settings)
+    }
+  }
+
   pass = scored.pass
   closest = failures.max_by(
-    failure => (count_shared(failure.settings, pass.settings), failure.number)
+    failure => (count_shared(pass.settings, failure.settings), failure.number)
   ) else panic("there's a failure to compare with")
 
   ClosePass {
@@ -74,7 +158,11 @@ fn compare(scored: Scored, failures: [read Run]) -> ClosePass {
   }
 }
 
-fn count_shared(a: Settings, b: Settings) -> Int { a.count((name, value) => b.get(name) == value) }
+fn count_shared(a: Settings, b: Settings) -> Int {
+  claim result == overlap(a, b)
+
+  a.count((name, value) => b.get(name) == value)
+}
 
 fn differences(failure: Settings, pass: Settings) -> Map<Name, Difference> {
   // A setting that only one of them recorded is a difference too.
