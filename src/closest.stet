@@ -1,4 +1,6 @@
 // Finds the passing runs that come closest to the failures which a combination selects.
+part proofs/closest
+
 import json { Json }
 import ./ranking { Limit }
 import ./runs { Name, Run, Settings, Value, is_within }
@@ -24,6 +26,10 @@ spec fn is_selected_failure(run: Run, combination: Settings) -> Bool {
 // How many settings they both recorded, with the same value.
 spec fn overlap(pass: Settings, failure: Settings) -> Int {
   pass.entry_list().count(entry => failure.get(entry.key) == entry.value)
+}
+
+spec fn total_overlap(pass: Settings, failures: [read Run]) -> Int {
+  failures.sum(failure => overlap(pass, failure.settings))
 }
 
 // A setting that only one of them recorded is a difference too.
@@ -69,9 +75,41 @@ pub fn closest_passes(runs: [Run], combination: Settings, limit: Limit) -> List<
     }
   }
 
+  // The closest comes first, and no two have the same settings.
+  spec selected = runs.filter(run => is_selected_failure(run, combination))
+  claim every j in 0..result.size {
+    every i in 0..j {
+      total_overlap(result[i].settings, selected) >= total_overlap(result[j].settings, selected)
+        and result[i].settings != result[j].settings
+    }
+  }
+
+  // A pass's settings are only left out if the list is full of others that are as close.
+  claim every pass in runs {
+    if pass.outcome is :pass and not selected.is_empty() {
+      (any shown in result { shown.settings == pass.settings })
+        or (result.size == limit and every shown in result {
+          total_overlap(shown.settings, selected) >= total_overlap(pass.settings, selected)
+        })
+    }
+  }
+
+  claim every shown in result {
+    identical(shown.mean_shared, F64(total_overlap(shown.settings, selected)) / F64(selected.size))
+  }
+
   failures = selected_failures(runs, combination)
   if failures.is_empty() { return [] }
-  first_distinct(by_similarity(runs, failures), limit).map(scored => compare(scored, failures))
+  chosen = first_distinct(by_similarity(runs, failures), limit)
+  prove every a in chosen {
+    every b in chosen {
+      if a.pass.settings == b.pass.settings { a.shared == b.shared }
+    }
+  } by {
+    equal_settings_are_as_close(a.pass.settings, b.pass.settings, failures)
+  }
+
+  chosen.map(scored => compare(scored, failures))
 }
 
 fn selected_failures(runs: [Run], combination: Settings) -> List<read Run> {
@@ -86,7 +124,14 @@ fn selected_failures(runs: [Run], combination: Settings) -> List<read Run> {
 }
 
 fn first_distinct(sorted: [Scored], limit: Limit) -> List<Scored> {
+  proved require is_descending(sorted)
   claim result.size <= limit and result.is_empty() == sorted.is_empty()
+  claim is_descending(result) and has_no_repeat(result)
+  claim every entry in sorted {
+    (any kept in result { kept.pass.settings == entry.pass.settings })
+      or (result.size == limit and every kept in result { kept.shared >= entry.shared })
+  }
+
   claim every kept in result {
     any entry in sorted { identical(kept, entry) }
   }
@@ -96,6 +141,15 @@ fn first_distinct(sorted: [Scored], limit: Limit) -> List<Scored> {
     invariant chosen.size <= limit and chosen.is_empty() == (at == 0)
     invariant every kept in chosen {
       any entry in sorted { identical(kept, entry) }
+    }
+
+    invariant is_descending(chosen) and has_no_repeat(chosen)
+    invariant every kept in chosen {
+      every i in at..sorted.size { kept.shared >= sorted[i].shared }
+    }
+
+    invariant every i in 0..at {
+      any kept in chosen { kept.pass.settings == sorted[i].pass.settings }
     }
 
     if chosen.size == limit { break }
@@ -119,16 +173,16 @@ fn by_similarity(runs: [Run], failures: [read Run]) -> List<Scored> {
     run.outcome is :fail or any entry in result { identical(run, entry.pass) }
   }
 
-  var failures_with = Map<(Str, Str), Int>()
-  for failure in failures {
-    for name, value in failure.settings { failures_with.increment((name[..], value[..])) }
-  }
+  claim is_descending(result)
+  claim every entry in result { entry.shared == total_overlap(entry.pass.settings, failures) }
 
+  failures_with = count_settings(failures)
   var scored = List<Scored>()
   for run in runs {
     if run.outcome is :fail { continue }
-    shared =
-      run.settings.filter_map((name, value) => failures_with.get((name[..], value[..]))).sum()
+    shared = add_up_counts(run.settings, failures_with)
+    proof counts_add_up_to_overlap(run.settings, failures)
+    prove shared == total_overlap(run.settings, failures)
     scored.push(Scored { pass: run, shared })
   }
 
@@ -136,8 +190,43 @@ fn by_similarity(runs: [Run], failures: [read Run]) -> List<Scored> {
   scored
 }
 
+fn count_settings(failures: [read Run]) -> Map<(Str, Str), Int> {
+  claim every name: Name, value: Value {
+    (result.get((name[..], value[..])) else 0) == count_with(failures, name, value)
+  }
+
+  var counts = Map<(Str, Str), Int>()
+  for done, failure in failures {
+    invariant every key: Name, held: Value {
+      (counts.get((key[..], held[..])) else 0) == count_with(failures[..done], key, held)
+    }
+
+    for name, value in failure.settings {
+      invariant every key: Name, held: Value {
+        (counts.get((key[..], held[..])) else 0)
+          == count_with(failures[..done], key, held)
+            + Int(failure.settings.get(key) == held and not _rest.has(key))
+      }
+
+      counts.increment((name[..], value[..]))
+    }
+  }
+
+  counts
+}
+
+fn add_up_counts(settings: Settings, counts: Map<(Str, Str), Int>) -> Int {
+  claim result
+    == settings.entry_list().sum(entry => counts.get((entry.key[..], entry.value[..])) else 0)
+
+  var total = 0
+  for name, value in settings { total += counts.get((name[..], value[..])) else 0 }
+  total
+}
+
 fn compare(scored: Scored, failures: [read Run]) -> ClosePass {
   claim result.number == scored.pass.number and identical(result.settings, scored.pass.settings)
+  claim identical(result.mean_shared, F64(scored.shared) / F64(failures.size))
   claim any failure in failures {
     result.is_compared_with(failure) and every other in failures {
       overlap(result.settings, other.settings) <= overlap(result.settings, failure.settings)
