@@ -43,6 +43,11 @@ data StoredRun is Row { number: Int, outcome: Outcome, settings: json.AsText<Set
 
 // Returns all of the window's runs, with the oldest first.
 pub fn load(maintainer: Maintainer, window: Window) -> List<Run> {
+  claim if succeeds { result.size == max(window.through - window.from + 1, 0) }
+  claim if succeeds {
+    every at, run in result { run.number == window.from + at }
+  }
+
   earliest = window.through - max_loaded_runs + 1
   if window.from < earliest {
     fail error.new(
@@ -67,7 +72,17 @@ pub fn load(maintainer: Maintainer, window: Window) -> List<Run> {
     },
   )
 
+  // A run that filled a gap later would be listed for a count that didn't include it.
+  if not fills(loaded, window) {
+    fail error.other("a test's runs have a gap in their numbers")
+  }
+
   loaded
+}
+
+fn fills(runs: [Run], window: Window) -> Bool {
+  runs.size == max(window.through - window.from + 1, 0)
+    and every at, run in runs { run.number == window.from + at }
 }
 
 data WantedOutcome is http.Query { outcome: Outcome? = none }

@@ -399,6 +399,24 @@ test "a report that's made while runs arrive agrees with its lists" {
   })
 }
 
+test "nothing is counted over a range that a late run could still join" {
+  with_server(() => {
+    submit_all(["fail cpu=arm", "pass cpu=x86"])
+    with db.Pool = db.new_pool(), db.Db = test_db.of_scene() {
+      expect db.execute("update test set run_count = 3") == 1
+    }
+
+    expect submit(register("pi"), "a", "pass").int_at("number") == 4
+    for path in [explanations, "/closest-passes?test=generic/475"] {
+      expect admin().get(path).status() == 500
+      expect admin().get("{path}&through=3").status() == 500
+      for range in ["through=2", "from=4", "from=4&through=1", "from={Int.max_value()}"] {
+        expect admin().get("{path}&{range}").status() == 200
+      }
+    }
+  })
+}
+
 test "a link survives any characters in a test's name or a value" {
   with_server(() => {
     (rig, name, value) = (register("rig"), "a b+c&d=é/%41#?", `x+y&z="é"%41#;\`)
