@@ -9,6 +9,7 @@ import server/rate
 import server/scenarios { Reply, TestClient, anonymous, as_user, kill, start, wait }
 import server/test_db
 import server/two_worlds
+import ./closest { ClosePass }
 import ./queries
 import ./report { Count, Report }
 import ./runs { Capabilities, Settings, Value }
@@ -446,6 +447,43 @@ test "an explanation links to the closest passes, and how each differs from a fa
     expect reply.json_at("passes.0.differences")
       == `{"os":{"failure":"6","pass":null},"cpu":{"failure":"arm","pass":"x86"},`
         + `"ram":{"failure":null,"pass":"8"}}`
+  })
+}
+
+fn closest_at(link: Str) -> List<(Int, Int)> {
+  passes = json.parse(admin().get(link).body).at("passes").decode<List<ClosePass>>()
+  passes.map(shown => (shown.number, shown.closest_failure))
+}
+
+test "the closest passes keep to the combination and the range that were asked for" {
+  with_server(() => {
+    submit_all([
+      "fail cpu=arm zip=on os=5",
+      "fail cpu=arm zip=off os=6",
+      "pass cpu=x86 zip=on os=5",
+      "pass cpu=x86 zip=off os=6",
+    ])
+    _ = submit(register("pi"), "a", "pass cpu=arm zip=on os=5", "btrfs/001")
+
+    link = "/closest-passes?test=generic/475"
+    expect closest_at(link) == [(4, 2), (3, 1)]
+    expect closest_at("{link}&setting=cpu=arm&setting=zip=on") == [(3, 1), (4, 1)]
+    expect closest_at("{link}&setting=zip=on&setting=os=6") == []
+    expect closest_at("{link}&from=2&through=3") == [(3, 2)]
+  })
+}
+
+test "ten explanations or closest passes are shown by default, and up to 100 can be asked for" {
+  with_server(() => {
+    failure = "fail " + List.filled_by(11, at => "s{at}=on").join(" ")
+    lines = [failure] + List.filled_by(11, at => "pass s{at}=off")
+    submit_all(lines.map(line => line[..]))
+    for (path, list) in [("/explanations", "explanations"), ("/closest-passes", "passes")] {
+      link = "{path}?test=generic/475"
+      expect admin().get(link).int_at("{list}.size") == 10
+      expect admin().get("{link}&limit=100").int_at("{list}.size") == 11
+      expect admin().get("{link}&limit=101").status() == 400
+    }
   })
 }
 
