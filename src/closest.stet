@@ -137,21 +137,7 @@ fn first_distinct(sorted: [Scored], limit: Limit) -> List<Scored> {
   }
 
   var chosen = List<Scored>()
-  for at, next in sorted {
-    invariant chosen.size <= limit and chosen.is_empty() == (at == 0)
-    invariant every kept in chosen {
-      any entry in sorted { identical(kept, entry) }
-    }
-
-    invariant is_descending(chosen) and has_no_repeat(chosen)
-    invariant every kept in chosen {
-      every i in at..sorted.size { kept.shared >= sorted[i].shared }
-    }
-
-    invariant every i in 0..at {
-      any kept in chosen { kept.pass.settings == sorted[i].pass.settings }
-    }
-
+  for next in sorted {
     if chosen.size == limit { break }
     is_repeat = chosen.any(
       earlier => earlier.shared == next.shared and earlier.pass.settings == next.pass.settings

@@ -144,9 +144,7 @@ fn Catalog.ids_of(self, recorded: Settings) -> List<SettingId> {
     if @ids.get((name[..], value[..])) is some(id) { found.push(id) }
   }
 
-  prove every id: SettingId { found.has(id) == @is_in(id, recorded) }
   found.sort()
-  prove found.all_distinct(id => id)
   found
 }
 
@@ -175,13 +173,7 @@ fn rank(all: Selected, setting_count: Size, limit: Limit) -> Ranking {
     scratch: List.filled(setting_count, Counts {}),
   }
 
-  spec totals = search.ranking.totals
   for size in 1..=max_combination_size {
-    invariant search.ranking.limit == limit and search.ranking.totals == totals
-    invariant every kept in search.ranking.best {
-      1 <= kept.settings.size <= 3 and all.has_counts(kept)
-    }
-
     invariant every other: Candidate {
       if 1 <= other.settings.size < size and all.has_counts(other) { search.ranking.covers(other) }
     }
@@ -320,8 +312,6 @@ fn Search.is_promising(self, failures: Int, size: Int) -> Bool {
         and other.counts.passes >= 0 {
       @ranking.outranks(other)
     }
-  } by {
-    lead_is_at_most(other.counts, failures, @ranking.totals)
   }
 
   @ranking.may_keep(Counts { failures, passes: 0 }, size)

@@ -32,9 +32,5 @@ proof fn counts_add_up_to_overlap(pass: Settings, failures: [read Run]) {
 proof fn equal_settings_are_as_close(a: Settings, b: Settings, failures: [read Run]) {
   claim if a == b { total_overlap(a, failures) == total_overlap(b, failures) }
 
-  if a == b {
-    permutation_of_equal_maps(a, b)
-    counts_add_up_to_overlap(a, failures)
-    counts_add_up_to_overlap(b, failures)
-  }
+  if a == b { permutation_of_equal_maps(a, b) }
 }

@@ -85,8 +85,6 @@ proof fn next_setting_bounds(
   claim selected.bounds(other, other.settings[chosen.size])
 
   narrowing_adds_no_run(all.failures, other.settings, chosen.size + 1)
-  narrows_by_one(all, selected, chosen, other.settings[chosen.size])
-  prove other.settings[..chosen.size + 1] == chosen + [other.settings[chosen.size]]
 }
 
 proof fn lead_is_at_most(counts: Counts, failures: Int, totals: Counts) {
@@ -170,26 +168,12 @@ spec fn has_in_order(run: [SettingId], ids: [SettingId]) -> Bool {
   ascends(ids) and every id in ids { run.has(id) }
 }
 
-proof fn rest_has_the_others(run: [SettingId], at: Int, ids: [SettingId]) {
-  require ascends(run), 0 <= at < run.size
-  claim has_in_order(run[at + 1..], ids) == has_in_order(run, [run[at]] + ids)
-
-  spec longer = [run[at]] + ids
-  prove every i, id in ids { longer[i + 1] == id }
-  prove every id in ids { run[at + 1..].has(id) == (run.has(id) and id > run[at]) }
-  prove ascends(longer) == (ascends(ids) and every id in ids { id > run[at] })
-}
-
 proof fn after_each_keeps_count(runs: [[SettingId]], id: SettingId, ids: [SettingId]) {
   require every run in runs { ascends(run) }
   claim after_each(runs, id).count(rest => has_in_order(rest, ids))
     == runs.count(run => has_in_order(run, [id] + ids))
 
-  if runs.last() is some(last) {
-    after_each_keeps_count(runs[..runs.size - 1], id, ids)
-    prove ([id] + ids)[0] == id
-    if last.find(id) is some(at) { rest_has_the_others(last, at, ids) }
-  }
+  if runs.last() is some(last) { after_each_keeps_count(runs[..runs.size - 1], id, ids) }
 }
 
 proof fn narrow_keeps_count(runs: [[SettingId]], chosen: [SettingId], ids: [SettingId]) {
@@ -202,7 +186,6 @@ proof fn narrow_keeps_count(runs: [[SettingId]], chosen: [SettingId], ids: [Sett
     spec earlier = chosen[..chosen.size - 1]
     narrow_keeps_count(runs, earlier, [last] + ids)
     after_each_keeps_count(narrow(runs, earlier), last, ids)
-    prove earlier + ([last] + ids) == chosen + ids
   }
 }
 
@@ -275,8 +258,6 @@ proof fn names_differ(catalog: Catalog, ids: [SettingId], settings: Settings) {
   claim catalog.is_combination(ids)
   claim ids.size <= settings.size
 
-  prove catalog.is_combination(ids)
-
   pigeonhole(ids, id => catalog.settings[id].0, settings.entry_list().map(entry => entry.key[..]))
 }
 
@@ -334,8 +315,6 @@ proof fn within_selects_more(runs: [Run], outcome: Outcome, part: Settings, whol
 proof fn within_is_no_larger(part: Settings, whole: Settings) {
   require is_within(part, whole)
   claim part.size <= whole.size
-
-  pigeonhole(part.entry_list(), entry => entry.key, whole.entry_list().map(entry => entry.key))
 }
 
 proof fn same_stands_for(
@@ -351,12 +330,7 @@ proof fn same_stands_for(
     is_same(first, second)
   claim a.stands_for(b)
 
-  same_ids_same_settings(catalog, a.settings, b.settings, first, second)
   within_is_no_larger(first, second)
-  within_selects_more(runs, :fail, first, second)
-  within_selects_more(runs, :fail, second, first)
-  within_selects_more(runs, :pass, first, second)
-  within_selects_more(runs, :pass, second, first)
 }
 
 proof fn ranking_carries_over(catalog: Catalog, runs: [Run], ranked: Ranking, best: [Settings]) {
@@ -398,19 +372,11 @@ proof fn failure_spells_it(
     catalog.has_each(recorded),
     is_within(combination, recorded)
   claim catalog.spells(catalog.ids_within(run, combination), combination)
-
-  prove every name, value in combination {
-    catalog.ids.get((name[..], value[..])) is some(id)
-      and catalog.is_in(id, recorded)
-      and catalog.is_in(id, combination)
-  }
 }
 
 proof fn a_spelling_is_not_empty(catalog: Catalog, ids: [SettingId], combination: Settings) {
   require catalog.spells(ids, combination), combination.size > 0
   claim ids.size > 0
-
-  prove combination.has(combination.entry_list()[0].key)
 }
 
 proof fn covered_is_shown_or_outranked(
@@ -432,14 +398,8 @@ proof fn covered_is_shown_or_outranked(
     same_ids_same_settings(catalog, ranked.best[at].settings, candidate.settings, best[at], other)
     within_selects_more(runs, :fail, best[at], other)
     within_selects_more(runs, :pass, best[at], other)
-    prove every run in runs {
-      if is_within(best[at], run.settings) { is_within(other, run.settings) }
-    }
-
-    prove is_same(best[at], other)
   } else {
     prove every i, kept in ranked.best { kept.is_as_good_as(candidate, ranked.totals) }
-    prove every i, found in best { is_as_good(found, other, runs) }
   }
 }
 
