@@ -221,7 +221,7 @@ fn compare(scored: Scored, failures: [read Run]) -> ClosePass {
 
   pass = scored.pass
   closest = failures.max_by(
-    failure => (count_shared(pass.settings, failure.settings), failure.number)
+    failure => (count_shared(failure.settings, pass.settings), failure.number)
   ) else panic("there's a failure to compare with")
 
   ClosePass {
@@ -233,10 +233,13 @@ fn compare(scored: Scored, failures: [read Run]) -> ClosePass {
   }
 }
 
-fn count_shared(a: Settings, b: Settings) -> Int {
-  claim result == overlap(a, b)
+// It looks names up in the pass, which stays in the cache from one failure to the next.
+fn count_shared(failure: Settings, pass: Settings) -> Int {
+  claim result == overlap(pass, failure)
 
-  a.count((name, value) => b.get(name) == value)
+  proof overlap_is_at_most_its_mirror(pass, failure)
+  proof overlap_is_at_most_its_mirror(failure, pass)
+  failure.count((name, value) => pass.get(name) == value)
 }
 
 fn differences(failure: Settings, pass: Settings) -> Map<Name, Difference> {

@@ -34,3 +34,11 @@ proof fn equal_settings_are_as_close(a: Settings, b: Settings, failures: [read R
 
   if a == b { permutation_of_equal_maps(a, b) }
 }
+
+proof fn overlap_is_at_most_its_mirror(a: Settings, b: Settings) {
+  claim overlap(a, b) <= overlap(b, a)
+
+  spec in_a = a.entry_list().filter(entry => b.get(entry.key) == entry.value)
+  spec in_b = b.entry_list().filter(entry => a.get(entry.key) == entry.value)
+  pigeonhole(in_a, entry => entry.key, in_b.map(entry => entry.key))
+}
