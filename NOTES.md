@@ -23,4 +23,6 @@
 - A key belongs to one machine and one test, so a job can use one key for a whole suite. Runs with different keys are distinct, even if all else is the same.
 - Among equally close passes or failures, the latest comes first. Of passes with the same settings, only the latest is shown. A pass that has the combination itself can be among the closest.
 - A machine is taken to be able to run any test, with any mix of the values that it lists. A setting that it doesn't list can neither match an explanation nor rule one out.
+- A machine's daily limit counts its calls to `POST /runs` and `PUT /capabilities` in any 24 hours. Past it they get 429, and a restart clears the count.
+- If a range of runs has a gap in its numbers, as after an edit to the database by hand, asking for its explanations or closest passes gets 500.
 - Any maintainer can manage any account. ADMIN_TOKEN can't be revoked through the API.

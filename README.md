@@ -77,16 +77,34 @@ A run has up to 64 settings. A name is up to 64 letters, digits, `.`, `-` or `_`
 A test can have any number of runs, and up to 20,000 are compared at once. Beyond that the reply is a 422 that says which `from` to pass. With every limit reached, a comparison took 2 to 8 seconds and about 0.5 GB.
 
 ## What's proved, and what's tested
-Proved, for any input:
-- Each count in a report is the number of the loaded runs that have that outcome and every one of those settings. A setting that a run didn't record never matches there. Loading the runs, and that a count's link lists the same ones, are only tested.
-- Given a machine's capabilities, a suggested run is one that it can try, matches one explanation and records a different value for a setting of the other. If none is suggested, there's no such run. Finding the registered machines is only tested.
-- The differences between a pass and a failure are exactly the settings that have different values, or that only one of them recorded.
+The proofs are about what's worked out from runs and machines once they've been loaded. They cover any input, but only the requests that get an answer.
 
-Checked on every call: no combination in a report has a simpler one within it that selects the same runs. The check is proved to be exact, and the request would fail if the search broke this rule.
+Proved of a report:
+- Each count is the number of the loaded runs that have that outcome and every one of those settings. A setting that a run didn't record never matches there.
+- Each explanation has one to three settings, and selects a larger share of the failures than of the passes. Its `separation` is worked out from the counts that are shown. None is shown twice.
+- The best comes first: by separation, then by fewer settings, and then by more failures.
+- A combination of up to three settings that selects a larger share of the failures than of the passes is left out for only two reasons. Either a simpler one within it selects the same runs, or the report has `limit` others that are at least as good.
+
+Proved of the closest passes:
+- Each is a loaded pass, with that run's number and settings. No two have the same settings.
+- Its `closest_failure` is a failure that the combination selects, and no other such failure shares more settings with it.
+- Its `differences` are exactly the settings that those two runs have different values for, or that only one of them recorded.
+- `mean_shared` is its average over the selected failures, and the highest comes first. A pass's settings are only left out if no failure is selected, or if there are `limit` others that are at least as close.
+
+Proved of experiments:
+- Of each batch of machines that's loaded, exactly those that can try a run to tell the two explanations apart are listed, once each.
+- A suggested run is one that the machine can try, matches one explanation and records a different value for a setting of the other. If `only_first` or `only_second` is null, there's no such run.
+
+Checked on every call, which fails if the check does:
+- No combination in a report has a simpler one within it that selects the same runs. The check is proved to be exact, and that the search passes it is only tested.
+- The loaded runs have every number in the range, once each. So no later run can join a range that's been counted.
 
 Kept by the database: a machine's key names one run of a test, and no run is changed or deleted.
 
 Only tested:
-- That the search finds the best combinations, against trying every one, and the closest passes, against comparing every pair of runs.
+- That the routes load the right runs, pass on what was asked for and send what was worked out, and that a count's link lists the runs that were counted.
+- Finding the registered machines and joining their batches, against trying every run on 36 machines, and with 5,000 on the built program.
+- The last tie-breaks: by names and values among explanations, and by the latest among runs. The search and the closest passes are compared with plain models, on generated runs and at the largest size.
 - That a run is stored once despite retries, crashes, and two copies of the server racing.
-- Who may call each route.
+- Who may call each route, and that a machine can't tell what another one reported. A run's `number` does tell it how many runs the test has.
+- The limits above, at their edges. The daily limit's test starts from a count that's nearly used up. The time and memory were only measured.

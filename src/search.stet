@@ -2,6 +2,9 @@
 //
 // The search is exact. It only meets combinations that some run has, so its time is bounded by the
 // runs times the triples in each, however many different values there are.
+//
+// The proof shows that `rank` covers every list of ids, and then that ids select the same runs as
+// their settings. `stet doc src/search.stet --code` prints the code without it.
 part proofs/search
 
 import ./ranking { Candidate, Counts, Limit, Ranking, SettingId }
@@ -32,6 +35,16 @@ pub spec fn is_worth_showing(combination: Settings, runs: [Run]) -> Bool {
   combination.size <= 3
     and lead_of(combination, runs) > 0
     and has_no_simpler_form(combination, runs)
+}
+
+pub spec fn is_shown_or_outranked(
+  other: Settings,
+  shown: [Settings],
+  runs: [Run],
+  limit: Int,
+) -> Bool {
+  (any found in shown { is_same(found, other) })
+    or (shown.size == limit and every found in shown { is_as_good(found, other, runs) })
 }
 
 // Returns them with the best first.
@@ -72,16 +85,6 @@ pub fn best_combinations(runs: [Run], limit: Limit) -> List<Settings> {
   }
 
   best
-}
-
-pub spec fn is_shown_or_outranked(
-  other: Settings,
-  shown: [Settings],
-  runs: [Run],
-  limit: Int,
-) -> Bool {
-  (any found in shown { is_same(found, other) })
-    or (shown.size == limit and every found in shown { is_as_good(found, other, runs) })
 }
 
 // No other setting can be in a combination that selects a failure.
@@ -190,6 +193,7 @@ type Search { ranking: Ranking, scratch: List<Counts> }
   claim @ranking.totals.failures >= 0 and @ranking.totals.passes >= 0
 
 // Offers the ranking each combination of `size` settings that begins with `chosen` and may be kept.
+// `selected` is what's left of `all` once it's narrowed by `chosen`.
 fn Search.extend(
   edit self,
   chosen: [SettingId],
