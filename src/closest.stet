@@ -238,6 +238,8 @@ fn count_shared(failure: Settings, pass: Settings) -> Int {
   claim result == overlap(pass, failure)
 
   proof overlap_is_at_most_its_mirror(pass, failure)
+
+  // It holds the other way too, so the two are equal.
   proof overlap_is_at_most_its_mirror(failure, pass)
   failure.count((name, value) => pass.get(name) == value)
 }
