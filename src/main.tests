@@ -6,7 +6,7 @@ import tasks
 import server/access_test { Customer }
 import server/db { Schema }
 import server/rate
-import server/scenarios { Reply, TestClient, anonymous, as_user, kill, start, wait }
+import server/scenarios { Call, Reply, TestClient, anonymous, as_user, kill, start, wait }
 import server/test_db
 import server/two_worlds
 import ./closest { ClosePass }
@@ -82,6 +82,28 @@ test "a token stops working when it's replaced or revoked" {
     expect second.get("/accounts").status() == 401
     expect admin().get("/accounts").json_at("items.1.has_token") == "false"
     expect admin().delete("/accounts/3/token").status() == 404
+  })
+}
+
+// Sends a call so slowly that its caller has signed in, but not finished it, when the admin revokes
+// or replaces the token of account 2.
+fn send_while_losing_token(call: Call, admin_method: Str) -> Reply {
+  replies = tasks.map_index(2, i => {
+    if i == 0 { return call.send() }
+    wait(100ms)
+    admin().call(admin_method, "/accounts/2/token", "")
+  })
+
+  expect replies[1].status() == if admin_method == "DELETE" { 204 } else { 201 }
+  replies[0]
+}
+
+test "a maintainer can't undo the revoking of their token by replacing it" {
+  with_server(() => {
+    ann = register("ann", :maintainer).with_slow_body(400ms)
+    reply = send_while_losing_token(ann.new_request("POST", "/accounts/2/token", `{}`), "DELETE")
+    expect admin().get("/accounts").json_at("items.1.has_token") == "false"
+    expect reply.status() == 401
   })
 }
 
