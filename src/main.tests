@@ -6,7 +6,9 @@ import tasks
 import server/access_test { Customer }
 import server/db { Schema }
 import server/rate
-import server/scenarios { Call, Reply, TestClient, anonymous, as_user, kill, start, wait }
+import server/scenarios {
+  Call, Reply, TestClient, anonymous, as_user, kill, served_routes, start, wait,
+}
 import server/test_db
 import server/two_worlds
 import ./closest { ClosePass }
@@ -104,6 +106,59 @@ test "a maintainer can't undo the revoking of their token by replacing it" {
     reply = send_while_losing_token(ann.new_request("POST", "/accounts/2/token", `{}`), "DELETE")
     expect admin().get("/accounts").json_at("items.1.has_token") == "false"
     expect reply.status() == 401
+  })
+}
+
+// Every route that writes, with who may call it and a body that it accepts.
+const writes: List<(Text, Text, Role, Text)> = [
+  ("POST", "/accounts", :maintainer, `{"name":"spare","role":"maintainer"}`),
+  ("POST", "/accounts/:id/token", :maintainer, `{}`),
+  ("DELETE", "/accounts/:id/token", :maintainer, `{}`),
+  ("PUT", "/capabilities", :machine, `{"cpu":["arm"]}`),
+  ("POST", "/runs", :machine, `{"test":"t","key":"a","outcome":"pass","settings":{}}`),
+]
+
+// It leaves out the token of account 2.
+fn saved_rows() -> List<List<Text?>> {
+  test_db.rows(
+    "select capabilities, case when id <> 2 then token_hash::text end from account order by id"
+  )
+    + test_db.rows("select name from test")
+    + test_db.rows("select key from run")
+}
+
+test "no route saves anything for a token that has been revoked or replaced" {
+  set_time_limit(120s)
+  (method, pattern, role, body) = writes[each(0..writes.size)]
+  admin_method = each("DELETE", "POST")
+  with_server(() => {
+    expect served_routes().filter(route => route.0 != "GET").sorted()
+      == writes.map(write => (write.0, write.1)).sorted()
+
+    (ann, bob) = (register("ann", role), register("bob", role))
+    path = pattern.replace(":id", "3")
+    before = saved_rows()
+    late = ann.with_slow_body(400ms).new_request(method, path, body)
+    expect send_while_losing_token(late, admin_method).status() == 401
+    expect saved_rows() == before
+
+    // The same call works for a caller who keeps their token.
+    expect bob.with_slow_body(400ms).call(method, path, body).status() is 201 | 204
+    expect saved_rows() != before
+  })
+}
+
+test "of two maintainers who revoke each other's tokens at once, only one succeeds" {
+  with_server(() => {
+    maintainers = ["ann", "bob"].map(name => register(name, :maintainer).with_slow_body(400ms))
+    replies = simulate(only: [], () => tasks.map_index(2, i => {
+      maintainers[i].call("DELETE", "/accounts/{3 - i}/token", `{}`)
+    }))
+
+    expect replies.map(reply => reply.status()).sorted() == [204, 401]
+    for i, reply in replies {
+      expect maintainers[i].get("/tests").status() == if reply.status() == 204 { 200 } else { 401 }
+    }
   })
 }
 
