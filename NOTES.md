@@ -13,6 +13,7 @@
 5. No combination that's left out of a report separates failures from passes better than one that's in it, unless rule 4 omits it.
 6. A machine is suggested for telling two explanations apart exactly when it's registered and able to try a run that does.
 7. A machine can only speak for itself, and only maintainers see the results.
+8. Once I'm told that a token has been revoked or replaced, nothing more is saved with it, even by a request that had already begun.
 
 ## Other rules
 - A combination is only reported if it selects a larger share of the failures than of the passes. So a test with no passes, or no failures, has no explanations.

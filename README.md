@@ -107,4 +107,5 @@ Only tested:
 - The last tie-breaks: by names and values among explanations, and by the latest among runs. The search and the closest passes are compared with plain models, on generated runs and at the largest size.
 - That a run is stored once despite retries, crashes, and two copies of the server racing.
 - Who may call each route, and that a machine can't tell what another one reported. A run's `number` does tell it how many runs the test has.
+- That no route saves anything for a token that's revoked or replaced while its request is under way. A read that has begun may finish.
 - The limits above, at their edges. The daily limit's test starts from a count that's nearly used up. The time and memory were only measured.

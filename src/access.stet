@@ -6,6 +6,7 @@ import json { Json }
 import keys
 import sql { Row }
 import server/auth
+import server/db { Tx }
 import server/http { SignedIn, Staff }
 import server/rate
 import server/tables
@@ -18,46 +19,94 @@ pub type Role = machine | maintainer
 pub Role is Json
 pub Role is Row
 
-pub type Maintainer = Staff<Text>
+// Who signed in, and with which stored token. ADMIN_TOKEN isn't stored, so it has no hash.
+pub type Identity { account_id: Int, token_hash: [u8; 32]? }
 
-pub check Machine { owner: auth.Owner }
-
-// This bounds how fast one volunteer can fill the database.
-const machine_rate = rate.Rate { name: "machine", n: 200_000, per: 24h }
-
-pub Machine is verbs.Caller<Text> {
-  checks = ["machine"]
-
-  fn enter(by: SignedIn<Text>, _request: http.Request) { rate.enforce(machine_rate, by.id) }
-
-  fn admit(take by: SignedIn<Text>, _given: (), edit _tx: verbs.NoDatabase) -> Machine {
-    if by.role != Int(Role.machine) { fail error.forbidden("Only a machine can do that.") }
-    Machine { owner: by.owner() }
-  }
-}
+fn id_of(identity: Identity) -> Text { "{identity.account_id}" }
 
 // The first migration adds this account, which is a maintainer's.
-const admin_id: Str = "1"
+const admin_identity = Identity { account_id: 1, token_hash: none }
 
 data TokenOwner is Row { id: Int, role: Role }
 
 // The admin's token is a setting. Every other is stored, as its hash.
-pub fn sign_in(request: http.SignInRequest, admin_token: keys.Key) -> auth.SignIn<Text> {
+pub fn sign_in(request: http.SignInRequest, admin_token: keys.Key) -> auth.SignIn<Identity> {
   proof = auth.verify_key("ADMIN_TOKEN", request.bearer(), admin_token) catch e {
     return auth.key_unavailable(e)
   }
 
   if proof is not none {
-    return auth.by_proof_lookup(proof, _ => :found(copy admin_id, Int(Role.maintainer)))
+    return auth.by_proof_lookup_with_id(
+      proof,
+      _ => :found(admin_identity, Int(Role.maintainer)),
+      id_of,
+    )
   }
 
-  auth.by_hash(request.bearer(), hash => {
-    owner = Accounts.whole().find_by_token<TokenOwner>("token_hash", hash) else return :unknown
-    :found("{owner.id}", Int(owner.role))
-  })
+  auth.by_hash_with_id(request.bearer(), find_owner, id_of)
+}
+
+fn find_owner(hash: [u8; 32]) -> auth.LookupResult<Identity> {
+  owner = Accounts.whole().find_by_token<TokenOwner>("token_hash", hash) else return :unknown
+  :found(Identity { account_id: owner.id, token_hash: hash }, Int(owner.role))
+}
+
+// An account's own writes, and changes to its token, take turns in the order that they ask. Two
+// maintainers who change each other's tokens at once can deadlock, and one is then run again.
+//
+// It isn't a lock on the row, since the library may also call `admit` in a read-only transaction.
+fn lock_account(edit tx: Tx, id: Int) {
+  _ = tx.one<Int>("select 1 from pg_advisory_xact_lock(hashtextextended('account', {id}))")
+}
+
+// A token may have been revoked or replaced since `sign_in` found it. This looks again, and keeps
+// that from happening until the commit.
+fn hold_token(edit tx: Tx, caller: SignedIn<Identity>) {
+  hash = caller.id.token_hash else return
+  lock_account(edit tx, caller.id.account_id)
+  own = Accounts.readable(caller.owner())
+  if tx.one<Int>("select id from {own} where token_hash = {hash}") is none {
+    fail error.new(401, "That token has been revoked or replaced.")
+  }
+}
+
+// A maintainer who only reads.
+pub type Maintainer = Staff<Identity>
+
+// A maintainer who writes, and whose token is held until that's done.
+pub check Manager { maintainer: Maintainer }
+
+pub Manager is verbs.Caller<Identity> {
+  checks = ["token"]
+
+  fn admit(take by: Maintainer, _given: (), edit tx: Tx) -> Manager {
+    hold_token(edit tx, http.caller_of_staff(by))
+    Manager { maintainer: by }
+  }
+}
+
+// A machine, whose token is held in the same way.
+pub check Machine { owner: auth.Owner }
+
+// This bounds how fast one volunteer can fill the database.
+const machine_rate = rate.Rate { name: "machine", n: 200_000, per: 24h }
+
+pub Machine is verbs.Caller<Identity> {
+  checks = ["machine", "token"]
+
+  fn enter(by: SignedIn<Identity>, _request: http.Request) {
+    rate.enforce(machine_rate, id_of(by.id))
+  }
+
+  fn admit(take by: SignedIn<Identity>, _given: (), edit tx: Tx) -> Machine {
+    if by.role != Int(Role.machine) { fail error.forbidden("Only a machine can do that.") }
+    hold_token(edit tx, by)
+    Machine { owner: by.owner() }
+  }
 }
 
 // ## Tables
+// Rows that can be written are only given to a caller whose token is held.
 
 pub type Accounts {}
 
@@ -66,8 +115,23 @@ Accounts is tables.OfMember {
   member_column = "id"
 }
 
-pub fn accounts(maintainer: Maintainer) -> sql.Writable<Accounts, sql.Everyone> {
-  Accounts.whole().for_staff(maintainer)
+pub fn accounts(maintainer: Maintainer) -> sql.Rows<Accounts> {
+  Accounts.whole().for_staff(maintainer).read_only()
+}
+
+// It reaches none of the accounts that are already there.
+pub fn accounts_to_add_to(manager: Manager) -> sql.Writable<Accounts, sql.Everyone> {
+  Accounts.whole().for_staff(manager.maintainer).where("false")
+}
+
+// This waits for any write that holds the account's token.
+pub fn account_to_change(
+  edit tx: Tx,
+  manager: Manager,
+  id: Int,
+) -> sql.Writable<Accounts, sql.Everyone> {
+  lock_account(edit tx, id)
+  Accounts.whole().for_staff(manager.maintainer).where("id = {id}")
 }
 
 pub fn own_account(machine: Machine) -> sql.Writable<Accounts> { Accounts.writable(machine.owner) }

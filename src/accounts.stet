@@ -8,10 +8,10 @@ import server/http
 import server/owned
 import server/row
 import server/verbs { Verbs }
-import ./access { Machine, Maintainer, Role }
+import ./access { Identity, Machine, Maintainer, Manager, Role }
 import ./runs { Capabilities }
 
-pub fn add_routes(edit router: http.Router<Text>) {
+pub fn add_routes(edit router: http.Router<Identity>) {
   router.change("POST /accounts", add_account)
   router.read("GET /accounts", list_accounts)
   router.change("POST /accounts/:id/token", replace_token)
@@ -23,10 +23,10 @@ type AccountName = Text where 1 <= it.char_count() <= 100
 
 data NewAccount is Json { name: AccountName, role: Role }
 
-fn add_account(maintainer: Maintainer, edit tx: Tx, new: NewAccount) -> http.Response {
+fn add_account(manager: Manager, edit tx: Tx, new: NewAccount) -> http.Response {
   token = auth.new_token()
   id = row.required(tx.execute_one<Int>("""
-    insert into {access.accounts(maintainer)} (name, role, token_hash)
+    insert into {access.accounts_to_add_to(manager)} (name, role, token_hash)
     values ({new.name}, {new.role}, {token.hash}) returning id
     """))
 
@@ -50,17 +50,17 @@ fn list_accounts(maintainer: Maintainer, paging: owned.Wanted<100>) -> Page<Acco
 }
 
 // The account's last token stops working.
-fn replace_token(maintainer: Maintainer, edit tx: Tx, id: Int) -> http.Response {
+fn replace_token(manager: Manager, edit tx: Tx, id: Int) -> http.Response {
   token = auth.new_token()
-  tx.must_change(
-    "update {access.accounts(maintainer)} set token_hash = {token.hash} where id = {id}"
-  )
+  account = access.account_to_change(edit tx, manager, id)
+  tx.must_change("update {account} set token_hash = {token.hash}")
   http.json_with_token(201, "token", token)
 }
 
 // This is how a machine is retired. The account stays, since its runs name it.
-fn revoke_token(maintainer: Maintainer, edit tx: Tx, id: Int) {
-  tx.must_change("update {access.accounts(maintainer)} set token_hash = null where id = {id}")
+fn revoke_token(manager: Manager, edit tx: Tx, id: Int) {
+  account = access.account_to_change(edit tx, manager, id)
+  tx.must_change("update {account} set token_hash = null")
 }
 
 fn set_capabilities(machine: Machine, edit tx: Tx, capabilities: Capabilities) {

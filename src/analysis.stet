@@ -2,14 +2,14 @@
 import json { Json }
 import server/http
 import server/verbs { Verbs }
-import ./access { Maintainer }
+import ./access { Identity, Maintainer }
 import ./closest { ClosePass }
 import ./history
 import ./queries { WantedRuns, WantedSettings }
 import ./ranking { Limit }
 import ./report { Report }
 
-pub fn add_routes(edit router: http.Router<Text>) {
+pub fn add_routes(edit router: http.Router<Identity>) {
   // These hold a whole window of runs in memory.
   router.with(http.Options { cpu: 20s, memory: 1 << 30 }, group => {
     group.read("GET /explanations", explain)

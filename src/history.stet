@@ -6,11 +6,11 @@ import server/db { Page, Tx }
 import server/http
 import server/owned
 import server/verbs { Verbs }
-import ./access { Maintainer }
+import ./access { Identity, Maintainer }
 import ./queries { WantedRuns, WantedSettings, Window }
 import ./runs { Outcome, Run, Settings }
 
-pub fn add_routes(edit router: http.Router<Text>) {
+pub fn add_routes(edit router: http.Router<Identity>) {
   router.read("GET /tests", list_tests)
   router.read("GET /runs", list_runs)
 }

@@ -8,7 +8,7 @@ import system
 import server/config
 import server/db { Db }
 import server/http
-import ./access { Role }
+import ./access { Identity, Role }
 import ./accounts
 import ./analysis
 import ./database
@@ -16,7 +16,7 @@ import ./experiments
 import ./history
 import ./submissions
 
-fn add_routes(edit router: http.Router<Text>) {
+fn add_routes(edit router: http.Router<Identity>) {
   router.ignore_idempotency_keys()
   accounts.add_routes(edit router)
   submissions.add_routes(edit router)

@@ -150,9 +150,9 @@ test "no route saves anything for a token that has been revoked or replaced" {
 
 test "of two maintainers who revoke each other's tokens at once, only one succeeds" {
   with_server(() => {
-    maintainers = ["ann", "bob"].map(name => register(name, :maintainer).with_slow_body(400ms))
+    maintainers = ["ann", "bob"].map(name => register(name, :maintainer))
     replies = simulate(only: [], () => tasks.map_index(2, i => {
-      maintainers[i].call("DELETE", "/accounts/{3 - i}/token", `{}`)
+      maintainers[i].with_slow_body(400ms).call("DELETE", "/accounts/{3 - i}/token", `{}`)
     }))
 
     expect replies.map(reply => reply.status()).sorted() == [204, 401]

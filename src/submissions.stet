@@ -6,10 +6,10 @@ import server/db { Tx }
 import server/http
 import server/row
 import server/verbs { Verbs }
-import ./access { Machine }
+import ./access { Identity, Machine }
 import ./runs { Outcome, Settings, TestName, max_settings }
 
-pub fn add_routes(edit router: http.Router<Text>) { router.change("POST /runs", submit) }
+pub fn add_routes(edit router: http.Router<Identity>) { router.change("POST /runs", submit) }
 
 // The machine's own name for a run, by which a repeat is recognized.
 type RunKey = Text where 1 <= it.size <= 200, "must be 1 to 200 bytes"
