@@ -62,11 +62,12 @@ pub fn load(maintainer: Maintainer, window: Window) -> List<Run> {
   db.each_batch<StoredRun>(
     "select number, outcome, settings from {rows} order by number",
     batch => {
-      for run in take batch {
+      // Decoded text keeps room for its escapes, which can be six times its size. A copy doesn't.
+      for run in batch {
         loaded.push(Run {
           number: run.number,
           outcome: run.outcome,
-          settings: take run.settings.value,
+          settings: copy run.settings.value,
         })
       }
     },
