@@ -43,14 +43,14 @@ class Service:
     def register(self, name):
         return self.call("POST", "/accounts", {"name": name, "role": "machine"})[1]
 
-    def listed(self, link):
-        """Returns the numbers of all the runs that a link lists."""
-        numbers, after = [], ""
+    def listed(self, link, field="number"):
+        """Returns one field of all the rows that a link lists."""
+        found, after = [], ""
         while after is not None:
             page = self.get(f"{link}&after={after}")
-            numbers += [run["number"] for run in page["items"]]
+            found += [row[field] for row in page["items"]]
             after = page.get("next")
-        return numbers
+        return found
 
 
 @contextlib.contextmanager
