@@ -36,7 +36,8 @@ fn main() {
     fail config.invalid("ADMIN_TOKEN", "it's under 16 bytes, so it could be guessed")
   }
 
-  http_config = http.Config { max_body: 65_536, staff_role: Int(Role.maintainer) }
+  // A maintainer's list can be 50 MB of JSON, which may take more than the usual 250 ms to encode.
+  http_config = http.Config { max_body: 65_536, cpu: 5s, staff_role: Int(Role.maintainer) }
 
   // Check the settings first, since a migration can't be undone.
   http_config.validate(host)
