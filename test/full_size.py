@@ -1,4 +1,6 @@
 """Stores tests whose runs have the most and the longest settings, for the scripts beside this file."""
+import random
+
 from service import psql
 
 MOST_RUNS = 20_000
@@ -40,3 +42,30 @@ def explanations(service, test):
     """Returns the settings and the two counts of each of the best 100."""
     report = service.timed(f"/explanations?test={test}&limit=100")
     return [(shown["settings"], shown["failures"]["count"], shown["passes"]["count"]) for shown in report["explanations"]]
+
+
+def tied_runs():
+    """Returns 18,818 runs in which hundreds of millions of triples tie for first place.
+
+    Any two settings come together in one failure and one pass, so no single setting or pair
+    separates anything, and nearly every triple of a failure's is in no other run.
+    """
+    prime = 97
+    columns = {"fail": range(len(NAMES)), "pass": random.Random(1).sample(range(prime), len(NAMES))}
+    return [
+        (outcome, [(start + step * x) % prime for x in xs])
+        for outcome, xs in columns.items()
+        for start in range(prime)
+        for step in range(prime)
+    ]
+
+
+def first_of_tied(runs, filler="0"):
+    """Returns their best 100 explanations. The tie goes to the lowest values of the first two names."""
+    found = []
+    for second in range(3):
+        failure, passed = [numbers for _, numbers in sorted(runs) if numbers[:2] == [0, second]]
+        for third in range(2, len(NAMES)):
+            if failure[third] != passed[third]:
+                found.append(({NAMES[at]: value_of(failure[at], filler) for at in [0, 1, third]}, 1, 0))
+    return found[:100]
