@@ -10,8 +10,8 @@ import ./ranking { Limit }
 import ./report { Report }
 
 pub fn add_routes(edit router: http.Router<Identity>) {
-  // These hold a whole window of runs in memory.
-  router.with(http.Options { cpu: 20s, memory: 1 << 30 }, group => {
+  // These hold a whole window of runs in memory, and the hardest take close to the usual 30 s.
+  router.with(http.Options { cpu: 20s, memory: 1 << 30, time_limit: 2m }, group => {
     group.read("GET /explanations", explain)
     group.read("GET /closest-passes", list_closest)
   })

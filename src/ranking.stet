@@ -75,8 +75,9 @@ fn Ranking.rank(self, counts: Counts, size: Int) -> (Int, Int, Int) {
   (-scaled_separation(counts, @totals), size, -counts.failures)
 }
 
-// Returns false if no combination of `size` settings with these counts could be kept.
-pub fn Ranking.may_keep(self, counts: Counts, size: Int) -> Bool {
+// Returns false if no combination of `size` settings that begins with `start` and has these counts
+// could be kept. Millions can tie with the last one kept, and `start` rules most of those out.
+pub fn Ranking.may_keep(self, start: [SettingId], counts: Counts, size: Int) -> Bool {
   claim if result { counts.lead(@totals) > 0 }
   claim every other: Candidate {
     if not result
@@ -89,7 +90,7 @@ pub fn Ranking.may_keep(self, counts: Counts, size: Int) -> Bool {
 
   if scaled_separation(counts, @totals) <= 0 { return false }
   last = @best.get(@limit - 1) else return true
-  @rank(counts, size) <= @rank(last.counts, last.settings.size)
+  (@rank(counts, size), start) <= (@rank(last.counts, last.settings.size), last.settings[..])
 }
 
 // Keeps `new` if it's among the best, unless a simpler combination within it selects the same runs.
@@ -105,7 +106,7 @@ pub fn Ranking.offer(edit self, take new: Candidate) {
 
   claim every kept in @best { kept == old new or (old @best).has(kept) }
 
-  if not @may_keep(new.counts, new.settings.size) { return }
+  if not @may_keep(new.settings, new.counts, new.settings.size) { return }
   at = @best.partition_point(kept => @is_before(kept, new))
   prove every i in 0..at { @best[i].is_as_good_as(new, @totals) }
   prove every i in at..@best.size { new.is_as_good_as(@best[i], @totals) }

@@ -260,7 +260,7 @@ fn Search.extend(
         }
       }
 
-      if @ranking.may_keep(counts, size) {
+      if @ranking.may_keep(chosen, counts, size) {
         @ranking.offer(Candidate { settings: chosen + [id], counts })
       }
     }
@@ -269,7 +269,7 @@ fn Search.extend(
   }
 
   promising = tallies.filter_map(((id, counts)) => {
-    if @is_promising(counts.failures, size) { id } else { none }
+    if @is_promising(chosen, counts.failures, size) { id } else { none }
   })
 
   prove every other: Candidate {
@@ -303,12 +303,13 @@ fn Search.extend(
     }
 
     // The ranking may have improved since.
-    if @is_promising(narrowed.failures.size, size) { @extend(chosen + [id], narrowed, size, all) }
+    longer = chosen + [id]
+    if @is_promising(longer, narrowed.failures.size, size) { @extend(longer, narrowed, size, all) }
   }
 }
 
 // At best, more settings keep all of these failures and lose every pass.
-fn Search.is_promising(self, failures: Int, size: Int) -> Bool {
+fn Search.is_promising(self, chosen: [SettingId], failures: Int, size: Int) -> Bool {
   claim every other: Candidate {
     if not result
         and other.settings.size == size
@@ -318,7 +319,7 @@ fn Search.is_promising(self, failures: Int, size: Int) -> Bool {
     }
   }
 
-  @ranking.may_keep(Counts { failures, passes: 0 }, size)
+  @ranking.may_keep(chosen, Counts { failures, passes: 0 }, size)
 }
 
 // Counts the selected runs that have each setting, for the settings that a selected failure has.
