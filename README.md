@@ -82,6 +82,7 @@ The proofs are about what's worked out from runs and machines once they've been 
 Proved of a report:
 - Each count is the number of the loaded runs that have that outcome and every one of those settings. A setting that a run didn't record never matches there.
 - Each explanation has one to three settings, and selects a larger share of the failures than of the passes. Its `separation` is worked out from the counts that are shown. None is shown twice.
+- No explanation has a simpler combination within it that selects the same runs.
 - The best comes first: by separation, then by fewer settings, and then by more failures.
 - A combination of up to three settings that selects a larger share of the failures than of the passes is left out for only two reasons. Either a simpler one within it selects the same runs, or the report has `limit` others that are at least as good.
 
@@ -95,9 +96,7 @@ Proved of experiments:
 - Of each batch of machines that's loaded, exactly those that can try a run to tell the two explanations apart are listed, once each.
 - A suggested run is one that the machine can try, matches one explanation and records a different value for a setting of the other. If `only_first` or `only_second` is null, there's no such run.
 
-Checked on every call, which fails if the check does:
-- No combination in a report has a simpler one within it that selects the same runs. The check is proved to be exact, and that the search passes it is only tested.
-- The loaded runs have every number in the range, once each. So no later run can join a range that's been counted.
+Checked on every call, which fails if the check does: the loaded runs have every number in the range, once each. So no later run can join a range that's been counted.
 
 Kept by the database: a machine's key names one run of a test, and no run is changed or deleted.
 

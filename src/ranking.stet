@@ -40,6 +40,11 @@ pub type Ranking {
       not (@best[i].stands_for(@best[j]) and @best[j].stands_for(@best[i]))
     }
   }
+  claim every kept in @best {
+    every form in @best {
+      if form.stands_for(kept) { form.settings.size == kept.settings.size }
+    }
+  }
 
 pub spec fn Counts.lead(self, totals: Counts) -> Int {
   lead(@failures, @passes, totals.failures, totals.passes)
@@ -99,6 +104,7 @@ pub fn Ranking.may_keep(self, start: [SettingId], counts: Counts, size: Int) -> 
 // `best` whenever `new` would be. It selects all of `new`'s runs, so equal counts mean the same
 // runs.
 pub fn Ranking.offer(edit self, take new: Candidate) {
+  proved require every kept in @best { kept.settings.size <= new.settings.size }
   claim @covers(old new)
   claim every other: Candidate {
     if (old self).covers(other) { @covers(other) }

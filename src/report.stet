@@ -3,10 +3,7 @@
 import json { Json }
 import ./queries { Window }
 import ./ranking { Counts, Limit }
-import ./runs {
-  Outcome, Run, Settings, count_matching, has_no_simpler_form, is_same, is_within,
-  needs_every_setting,
-}
+import ./runs { Outcome, Run, Settings, count_matching, has_no_simpler_form, is_same, is_within }
 import ./search { is_as_good, is_shown_or_outranked, is_worth_showing }
 
 // `link` lists the runs that were counted.
@@ -102,10 +99,6 @@ fn explain(
   combination: Settings,
   best: Settings,
 ) -> Explanation {
-  if not needs_every_setting(combination, runs) {
-    panic("the search omits a combination that has a simpler form")
-  }
-
   failures = count_of(window, runs, :fail, combination)
   passes = count_of(window, runs, :pass, combination)
   scaled =

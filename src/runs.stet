@@ -65,28 +65,3 @@ pub spec fn has_no_simpler_form(combination: Settings, runs: [Run]) -> Bool {
     }
   }
 }
-
-// It's enough to try leaving out one setting at a time, since leaving out more only adds runs.
-pub fn needs_every_setting(combination: Settings, runs: [Run]) -> Bool {
-  claim result == has_no_simpler_form(combination, runs)
-
-  combination.all((name, _) => is_needed(name, combination, runs))
-}
-
-fn is_needed(name: Name, combination: Settings, runs: [Run]) -> Bool {
-  require combination.has(name)
-  claim if result {
-    any run in runs { misses_only(run, name, combination) }
-  }
-
-  claim if not result { not has_no_simpler_form(combination, runs) }
-
-  var simpler = copy combination
-  simpler.swap_remove(name)
-  runs.any(run => run.matches(simpler) and not run.matches(combination))
-}
-
-spec fn misses_only(run: Run, missed: Name, combination: Settings) -> Bool {
-  not is_within(combination, run.settings)
-    and every name, value in combination { name == missed or run.settings.get(name) == value }
-}

@@ -13,16 +13,6 @@ test "a count takes in each matching run with that outcome" {
   expect count_matching(runs, :fail, settings_of("")) == 4
 }
 
-test "a setting is needed only if leaving it out selects another run" {
-  combination = settings_of("cpu=arm size=4096")
-  expect not needs_every_setting(combination, runs_of(["fail cpu=arm size=4096", "pass size=4096"]))
-  expect needs_every_setting(combination, runs_of([
-    "fail cpu=arm size=4096",
-    "pass size=4096",
-    "fail cpu=arm",
-  ]))
-}
-
 test "names and values are checked" {
   expect Name.of("mount.block_size-2") is not none and Value.of("Core™ i7 = fast") is not none
   expect Name.of(each("", "a=b", "a b", "é", "n".repeat(65))) is none

@@ -51,6 +51,7 @@ pub spec fn is_shown_or_outranked(
 pub fn best_combinations(runs: [Run], limit: Limit) -> List<Settings> {
   claim result.size <= limit
   claim every found in result { 1 <= found.size <= 3 and lead_of(found, runs) > 0 }
+  claim every found in result { has_no_simpler_form(found, runs) }
   claim every j in 0..result.size {
     every i in 0..j {
       is_as_good(result[i], result[j], runs) and not is_same(result[i], result[j])
@@ -82,6 +83,10 @@ pub fn best_combinations(runs: [Run], limit: Limit) -> List<Settings> {
     if is_worth_showing(other, runs) { is_shown_or_outranked(other, best, runs, limit) }
   } by {
     nothing_better_is_missing(catalog, all, runs, ranked, best, other)
+  }
+
+  prove every at, found in best { has_no_simpler_form(found, runs) } by {
+    kept_has_no_simpler_form(catalog, all, runs, ranked, at, found)
   }
 
   best
@@ -177,6 +182,7 @@ fn rank(all: Selected, setting_count: Size, limit: Limit) -> Ranking {
   }
 
   for size in 1..=max_combination_size {
+    invariant every kept in search.ranking.best { kept.settings.size < size }
     invariant every other: Candidate {
       if 1 <= other.settings.size < size and all.has_counts(other) { search.ranking.covers(other) }
     }
@@ -203,6 +209,7 @@ fn Search.extend(
 ) {
   require chosen.size < size <= max_combination_size
   proved require selected.is_ascending() and selected.is_narrowed(all, chosen)
+  proved require every kept in @ranking.best { kept.settings.size <= size }
   decreases size - chosen.size
 
   claim @ranking.limit == old @ranking.limit and @ranking.totals == old @ranking.totals

@@ -20,6 +20,12 @@ test "settings that always go together are rival explanations, and aren't combin
     == [settings_of("cpu=arm"), settings_of("page=64k")]
 }
 
+test "a setting is needed only if leaving it out selects another run" {
+  combination = settings_of("cpu=arm size=4096")
+  expect not best(["fail cpu=arm size=4096", "pass size=4096"]).has(combination)
+  expect best(["fail cpu=arm size=4096", "pass size=4096", "fail cpu=arm"]).has(combination)
+}
+
 test "leaving a setting unrecorded explains nothing" {
   expect best(["fail cpu=arm", "pass cpu=arm zip=on"]) == []
 }

@@ -388,10 +388,7 @@ proof fn covered_is_shown_or_outranked(
   other: Settings,
 ) {
   require catalog.describes_each(ranked, best, runs), is_worth_showing(other, runs)
-  require catalog.spells(candidate.settings, other), candidate.settings.size <= other.size
-  require candidate.counts.failures == selected_count(runs, :fail, other)
-  require candidate.counts.passes == selected_count(runs, :pass, other)
-  require ranked.covers(candidate)
+  require catalog.is_candidate_for(candidate, other, runs), ranked.covers(candidate)
   claim is_shown_or_outranked(other, best, runs, ranked.limit)
 
   if ranked.best.find_where(kept => kept.stands_for(candidate)) is some(at) {
@@ -403,25 +400,38 @@ proof fn covered_is_shown_or_outranked(
   }
 }
 
-proof fn nothing_better_is_missing(
+// The catalog has every failure's settings, and the ranking covers every list of their ids.
+spec fn Catalog.is_searched(self, all: Selected, runs: [Run], ranked: Ranking) -> Bool {
+  @encodes_all(all, runs)
+    and are_totals_of(ranked.totals, runs)
+    and (every run in runs {
+      if run.outcome is :fail { @has_each(run.settings) }
+    })
+    and every candidate: Candidate {
+      if 1 <= candidate.settings.size <= 3 and all.has_counts(candidate) {
+        ranked.covers(candidate)
+      }
+    }
+}
+
+spec fn Catalog.is_candidate_for(self, candidate: Candidate, other: Settings, runs: [Run]) -> Bool {
+  @spells(candidate.settings, other)
+    and candidate.settings.size <= other.size
+    and candidate.counts.failures == selected_count(runs, :fail, other)
+    and candidate.counts.passes == selected_count(runs, :pass, other)
+}
+
+proof fn a_lead_is_covered(
   catalog: Catalog,
   all: Selected,
   runs: [Run],
   ranked: Ranking,
-  best: [Settings],
   other: Settings,
 ) {
-  require catalog.encodes_all(all, runs), catalog.describes_each(ranked, best, runs)
-  require every run in runs {
-    if run.outcome is :fail { catalog.has_each(run.settings) }
+  require catalog.is_searched(all, runs, ranked), other.size <= 3, lead_of(other, runs) > 0
+  claim any candidate: Candidate {
+    catalog.is_candidate_for(candidate, other, runs) and ranked.covers(candidate)
   }
-
-  require every candidate: Candidate {
-    if 1 <= candidate.settings.size <= 3 and all.has_counts(candidate) { ranked.covers(candidate) }
-  }
-
-  require is_worth_showing(other, runs)
-  claim is_shown_or_outranked(other, best, runs, ranked.limit)
 
   spec failures = selected_count(runs, :fail, other)
   spec passes = selected_count(runs, :pass, other)
@@ -436,7 +446,113 @@ proof fn nothing_better_is_missing(
     ids_select_the_same_runs(catalog, all, runs, ids, other)
     spec candidate = Candidate { settings: ids, counts: Counts { failures, passes } }
     a_spelling_is_not_empty(catalog, ids, other)
-    prove ranked.covers(candidate)
+    prove catalog.is_candidate_for(candidate, other, runs) and ranked.covers(candidate)
+  }
+}
+
+proof fn nothing_better_is_missing(
+  catalog: Catalog,
+  all: Selected,
+  runs: [Run],
+  ranked: Ranking,
+  best: [Settings],
+  other: Settings,
+) {
+  require catalog.is_searched(all, runs, ranked), catalog.describes_each(ranked, best, runs)
+  require is_worth_showing(other, runs)
+  claim is_shown_or_outranked(other, best, runs, ranked.limit)
+
+  a_lead_is_covered(catalog, all, runs, ranked, other)
+  prove every candidate: Candidate {
+    if catalog.is_candidate_for(candidate, other, runs) and ranked.covers(candidate) {
+      is_shown_or_outranked(other, best, runs, ranked.limit)
+    }
+  } by {
     covered_is_shown_or_outranked(catalog, runs, ranked, best, candidate, other)
+  }
+}
+
+// ## Nothing that's kept has a simpler form
+
+proof fn same_runs_same_count(runs: [Run], outcome: Outcome, part: Settings, whole: Settings) {
+  require every run in runs {
+    is_within(part, run.settings) == is_within(whole, run.settings)
+  }
+
+  claim selected_count(runs, outcome, part) == selected_count(runs, outcome, whole)
+}
+
+proof fn simpler_is_smaller(part: Settings, whole: Settings) {
+  require is_within(part, whole), not is_within(whole, part)
+  claim part.size < whole.size
+
+  if whole.entry_list().first_where(entry => not part.has(entry.key)) is some(extra) {
+    pigeonhole(
+      part.entry_list() + [extra],
+      entry => entry.key,
+      whole.entry_list().map(entry => entry.key),
+    )
+  }
+}
+
+// It would rank above the kept one, so it would have been kept in its place.
+proof fn a_simpler_form_is_not_covered(ranked: Ranking, at: Int, form: Candidate) {
+  require 0 <= at < ranked.best.size
+  require form.stands_for(ranked.best[at]), form.settings.size < ranked.best[at].settings.size
+  claim not ranked.covers(form)
+}
+
+proof fn simpler_selects_more(
+  catalog: Catalog,
+  all: Selected,
+  runs: [Run],
+  ranked: Ranking,
+  at: Int,
+  found: Settings,
+  simpler: Settings,
+) {
+  require catalog.is_searched(all, runs, ranked), 0 <= at < ranked.best.size
+  require catalog.describes(ranked.best[at], found, runs), found.size <= 3
+  require is_within(simpler, found), not is_within(found, simpler)
+  claim any run in runs {
+    is_within(simpler, run.settings) and not is_within(found, run.settings)
+  }
+
+  if every run in runs {
+    is_within(simpler, run.settings) == is_within(found, run.settings)
+  } {
+    same_runs_same_count(runs, :fail, simpler, found)
+    same_runs_same_count(runs, :pass, simpler, found)
+    simpler_is_smaller(simpler, found)
+    a_lead_is_covered(catalog, all, runs, ranked, simpler)
+    prove every form: Candidate {
+      if catalog.is_candidate_for(form, simpler, runs) { not ranked.covers(form) }
+    } by {
+      same_ids_same_settings(catalog, form.settings, ranked.best[at].settings, simpler, found)
+      a_simpler_form_is_not_covered(ranked, at, form)
+    }
+  }
+}
+
+proof fn kept_has_no_simpler_form(
+  catalog: Catalog,
+  all: Selected,
+  runs: [Run],
+  ranked: Ranking,
+  at: Int,
+  found: Settings,
+) {
+  require catalog.is_searched(all, runs, ranked), 0 <= at < ranked.best.size
+  require catalog.describes(ranked.best[at], found, runs), found.size <= 3
+  claim has_no_simpler_form(found, runs)
+
+  prove every simpler: Settings {
+    if is_within(simpler, found) and not is_within(found, simpler) {
+      any run in runs {
+        is_within(simpler, run.settings) and not is_within(found, run.settings)
+      }
+    }
+  } by {
+    simpler_selects_more(catalog, all, runs, ranked, at, found, simpler)
   }
 }
