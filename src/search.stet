@@ -182,6 +182,7 @@ fn rank(all: Selected, setting_count: Size, limit: Limit) -> Ranking {
   }
 
   for size in 1..=max_combination_size {
+    // Smaller ones are offered first, which is how the ranking spots a simpler form.
     invariant every kept in search.ranking.best { kept.settings.size < size }
     invariant every other: Candidate {
       if 1 <= other.settings.size < size and all.has_counts(other) { search.ranking.covers(other) }
