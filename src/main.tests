@@ -463,6 +463,25 @@ test "each count lists that many runs, even after more have arrived" (seed: u64)
   })
 }
 
+test "a report's links keep to its range, and to their own explanation" {
+  set_time_limit(120s)
+  with_server(() => {
+    submit_all([
+      "fail cpu=arm", "pass cpu=x86", "fail zip=on", "fail cpu=arm", "pass zip=off", "pass cpu=arm",
+    ])
+    for (from, through) in [(1, 6), (2, 6), (1, 4), (3, 5)] {
+      range = "test=generic/475&from={from}&through={through}"
+      report = report_at("/explanations?{range}")
+      expect (report.from, report.through, report.explanations.size) == (from, through, 2)
+      expect_counts_to_match_lists(report)
+      for shown in report.explanations {
+        settings = shown.settings.map((name, value) => "&setting={name}={value}").join("")
+        expect closest_at(shown.closest_passes) == closest_at("/closest-passes?{range}{settings}")
+      }
+    }
+  })
+}
+
 test "a report that's made while runs arrive agrees with its lists" {
   with_server(() => {
     submit_all(["fail cpu=arm", "pass cpu=x86"])
