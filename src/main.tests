@@ -7,7 +7,7 @@ import server/access_test { Customer }
 import server/db { Schema }
 import server/rate
 import server/scenarios {
-  Call, Reply, TestClient, anonymous, as_user, kill, served_routes, start, wait,
+  Call, Reply, TestClient, anonymous, as_user, kill, served_routes, set_peer, start, wait,
 }
 import server/test_db
 import server/two_worlds
@@ -246,6 +246,24 @@ test "a retry after a fault doesn't count a run twice or skip a number" {
     _ = simulate(() => submit(rig, "a", "fail cpu=arm"))
     expect submit(rig, "a", "fail cpu=arm").int_at("number") == 1
     expect submit(rig, "b", "fail cpu=arm").int_at("number") == 2
+  })
+}
+
+test "while the database is down, nobody is told that their token or their test is unknown" {
+  set_time_limit(120s)
+  with_server(() => {
+    rig = register("rig")
+    expect submit(rig, "a", "fail").status() == 201
+
+    set_peer("sql", :down)
+    expect submit(rig, "b", "pass").status() == 503
+    for path in [explanations, "/runs?test=generic/475", "/experiments?first=a=1&second=b=1"] {
+      expect admin().get(path).status() == 503
+    }
+
+    set_peer("sql", :ok)
+    wait(1m)
+    expect submit(rig, "b", "pass").int_at("number") == 2
   })
 }
 
