@@ -4,6 +4,9 @@
 - **What does "best separate" mean?** The spec gives no measure. We use the share of the failures that a combination selects, less the share of the passes. So a rare failure isn't drowned by many passes. It makes no allowance for chance, so read the counts when there are few runs.
 - **Should a combination that only narrows a better one be left out too?** The spec omits one when a simpler one selects *exactly* the same runs, and we omit no others. So the true cause plus an irrelevant setting may be listed, below the true cause.
 - **Who registers a machine?** We have a maintainer do it and hand the volunteer its token, so that strangers can't skew the results.
+- **Should a maintainer be able to leave out one machine's runs?** Every accepted run counts, even after its machine is retired. So one broken or hostile machine can fill a test's latest 20,000 runs in under a minute, or store about 2.5 GB a day, and only `from` and `through` get round that. The alternative is a filter by machine, which each count's link would carry.
+- **Should revoking a maintainer's token also revoke the tokens that they handed out?** It doesn't, and any maintainer can issue a token for any account. So one who expects to be removed can keep a spare. The alternative is to record who issued each, or to let only the admin manage maintainers.
+- **Should the API refuse to revoke or replace the admin's token?** Both calls succeed, but ADMIN_TOKEN goes on working until the setting is changed, and `has_token` doesn't count it. The alternative is a 409 that says so.
 
 ## What must always hold
 1. Every count that I'm shown equals the number of distinct runs that I can list for it, even if more runs arrive before I look.

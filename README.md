@@ -69,12 +69,12 @@ Then ask what the failures share:
 - `setting`, `first` and `second` are each `name=value`, repeated for a combination.
 - Wherever there's a `test`, `from` and `through` pick a range of its run numbers.
 - Explanations and closest passes take a `limit` of up to 100, which is 10 by default. Tests, runs and accounts come in pages, so pass a page's `next` as `after`.
-- `GET /healthz` needs no token.
+- `GET /healthz` needs no token. It says that the copy is serving, and doesn't try the database.
 
 ## Limits
-A run has up to 64 settings. A name is up to 64 letters, digits, `.`, `-` or `_`, and a value is a string of 1 to 128 bytes. A test's name and a key are up to 200 bytes, and a body is up to 64 KiB. A machine may make 200,000 requests a day to each copy.
+A run has up to 64 settings. A name is up to 64 letters, digits, `.`, `-` or `_`, and a value is a string of 1 to 128 bytes. A test's name and a key are up to 200 bytes, and a body is up to 64 KiB. No stored text may contain U+0000. A machine may call its two routes 200,000 times a day on each copy.
 
-A test can have any number of runs, and up to 20,000 are compared at once. Beyond that the reply is a 422 that says which `from` to pass. With every limit reached, a comparison took 2 to 8 seconds and about 0.5 GB.
+A test can have any number of runs, and up to 20,000 are compared at once. Beyond that the reply is a 422 that says which `from` to pass. With every limit reached, a comparison took 2 to 8 seconds, or up to 20 if the values were all control characters, and about 0.5 GB. One is stopped after 2 minutes. Each that's under way needs its own memory, and gets 503 or 507 if there isn't enough.
 
 ## What's proved, and what's tested
 The proofs are about what's worked out from runs and machines once they've been loaded. They cover any input, but only the requests that get an answer.
@@ -106,5 +106,6 @@ Only tested:
 - The last tie-breaks: by names and values among explanations, and by the latest among runs. The search and the closest passes are compared with plain models, on generated runs and at the largest size.
 - That a run is stored once despite retries, crashes, and two copies of the server racing.
 - Who may call each route, and that a machine can't tell what another one reported. A run's `number` does tell it how many runs the test has.
+- That callers get 503 while the database is down.
 - That no route saves anything for a token that's revoked or replaced while its request is under way. A read that has begun may finish.
 - The limits above, at their edges. The daily limit's test starts from a count that's nearly used up. The time and memory were only measured.
