@@ -162,11 +162,61 @@ test "of two maintainers who revoke each other's tokens at once, only one succee
   })
 }
 
+// Whether each account is listed as having a token, in the order of their ids.
+fn listed_has_token() -> List<Bool> {
+  json.parse(admin().get("/accounts").body).at("items").items().map(it => it.at("has_token").bool())
+}
+
 test "the admin's token can't be replaced or revoked" {
   with_server(() => {
-    expect admin().post("/accounts/1/token", "").status() == 201
-    expect admin().delete("/accounts/1/token").status() == 204
-    expect admin().get("/accounts").status() == 200
+    lead = register("lead", :maintainer)
+    _ = (register("helper", :maintainer), register("pi"))
+    before = saved_rows()
+    for caller in [admin(), lead] {
+      for method in ["DELETE", "POST"] {
+        reply = caller.call(method, "/accounts/1/token", "")
+        expect reply.status() == 409
+        expect reply.text_at("error").contains("change ADMIN_TOKEN and restart every copy")
+        expect json.parse(reply.body).at("token").opt_text() is none
+        expect saved_rows() == before
+      }
+    }
+
+    expect listed_has_token() == [true; 4]
+  })
+}
+
+// An earlier version issued a token for the admin's account, and let `lead` register `helper`.
+fn with_old_database(scene: fn()) {
+  test_db.run(
+    main,
+    database.Migrations.steps,
+    inserts: [
+      "update account set token_hash = sha256('issued for the admin') where id = 1",
+      """
+        insert into account (name, role, token_hash) values
+          ('lead', 'maintainer', sha256('issued for lead')),
+          ('helper', 'maintainer', sha256('issued for helper')),
+          ('pi', 'machine', sha256('issued for pi'))
+        """,
+    ],
+    scene,
+  )
+}
+
+test "of the tokens that an earlier version issued, only the one for the admin stops working" {
+  with_old_database(() => {
+    issued = with_token("admin", "issued for the admin")
+    expect issued.get("/tests").status() == 401
+    expect issued.post("/accounts", `{"name":"rack","role":"machine"}`).status() == 401
+
+    expect admin().get("/tests").status() == 200
+    for name in ["lead", "helper"] {
+      expect with_token(name, "issued for {name}").get("/tests").status() == 200
+    }
+
+    expect submit(with_token("pi", "issued for pi"), "a", "pass").status() == 201
+    expect listed_has_token() == [true; 4]
   })
 }
 
