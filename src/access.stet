@@ -19,13 +19,17 @@ pub type Role = machine | maintainer
 pub Role is Json
 pub Role is Row
 
+// The first migration adds this account, which is a maintainer's.
+const admin_id = 1
+
 // Who signed in, and with which stored token. ADMIN_TOKEN isn't stored, so it has no hash.
 pub type Identity { account_id: Int, token_hash: [u8; 32]? }
+  // No stored token signs in as the admin, and nobody else signs in without one.
+  claim (@account_id == admin_id) == (@token_hash is none)
 
 fn id_of(identity: Identity) -> Text { "{identity.account_id}" }
 
-// The first migration adds this account, which is a maintainer's.
-const admin_identity = Identity { account_id: 1, token_hash: none }
+const admin_identity = Identity { account_id: admin_id, token_hash: none }
 
 data TokenOwner is Row { id: Int, role: Role }
 
@@ -130,6 +134,9 @@ pub fn account_to_change(
   manager: Manager,
   id: Int,
 ) -> sql.Writable<Accounts, sql.Everyone> {
+  // A change to the admin's row wouldn't stop ADMIN_TOKEN.
+  claim if succeeds { id != admin_id }
+
   lock_account(edit tx, id)
   Accounts.whole().for_staff(manager.maintainer).where("id = {id}")
 }

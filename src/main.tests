@@ -33,9 +33,12 @@ fn with_token(name: Str, token: Str) -> TestClient {
 
 fn admin() -> TestClient { with_token("admin", admin_token) }
 
+fn new_account(name: Str, role: Role) -> Text {
+  json.object().put("name", name).put("role", role).finish()
+}
+
 fn register(name: Str, role: Role = :machine) -> TestClient {
-  body = json.object().put("name", name).put("role", role).finish()
-  with_token(name, admin().post("/accounts", body).text_at("token"))
+  with_token(name, admin().post("/accounts", new_account(name, role)).text_at("token"))
 }
 
 // `run` is a line such as "fail cpu=arm size=4096".
@@ -242,6 +245,84 @@ test "a machine replaces its own capabilities, and no other's" {
     accounts = admin().get("/accounts")
     expect accounts.json_at("items.1.capabilities") == `{"zip":["none","zstd"]}`
     expect accounts.json_at("items.2.capabilities") == `{}`
+  })
+}
+
+// ## Histories of tokens
+
+// A token, and whether any reply has said that it was revoked or replaced.
+data Issued { client: TestClient, account_id: Int, is_ended: Bool = false }
+
+// It picks one of the tokens, or one of the accounts, that there are so far.
+type Pick = Int where 0 <= it < 12
+
+type TokenChange = register(Role) | replace(Pick) | revoke(Pick)
+data TokenCall { token: Pick, change: TokenChange }
+type TokenCalls = List<TokenCall> where it.size <= 8
+
+// Every token that there has been. It believes each reply, and doesn't know who may do what.
+type Tokens { issued: List<Issued>, account_count: Int }
+
+fn Tokens.new() -> Tokens {
+  clients = [
+    admin(),
+    register("lead", :maintainer),
+    register("helper", :maintainer),
+    register("pi"),
+  ]
+  Tokens {
+    issued: List.filled_by(clients.size, at => Issued { client: clients[at], account_id: at + 1 }),
+    account_count: clients.size,
+  }
+}
+
+fn Tokens.send(edit self, call: TokenCall) {
+  caller = @issued[call.token % @issued.size]
+  match call.change {
+    :register(role) => {
+      reply = caller.client.post("/accounts", new_account("admin", role))
+      if reply.status() != 201 { return }
+      @account_count += 1
+      @add(reply, reply.int_at("id"))
+    }
+    :replace(account) => {
+      id = account % @account_count + 1
+      reply = caller.client.post("/accounts/{id}/token", "")
+      if reply.status() != 201 { return }
+      @end(id)
+      @add(reply, id)
+    }
+    :revoke(account) => {
+      id = account % @account_count + 1
+      if caller.client.delete("/accounts/{id}/token").status() == 204 { @end(id) }
+    }
+  }
+}
+
+fn Tokens.add(edit self, reply: Reply, account_id: Int) {
+  client = with_token("token {@issued.size}", reply.text_at("token"))
+  @issued.push(Issued { client, account_id })
+}
+
+fn Tokens.end(edit self, account_id: Int) {
+  for edit token in @issued {
+    if token.account_id == account_id { token.is_ended = true }
+  }
+}
+
+test "in any history, a token works until it's reported revoked or replaced" (calls: TokenCalls) {
+  set_time_limit(120s)
+  with_server(() => {
+    var tokens = Tokens()
+    for call in calls { tokens.send(call) }
+
+    for token in tokens.issued {
+      expect (token.client.get("/tests").status() == 401) == token.is_ended
+    }
+
+    expect listed_has_token() == List.filled_by(tokens.account_count, at => {
+      tokens.issued.any(token => token.account_id == at + 1 and not token.is_ended)
+    })
   })
 }
 
