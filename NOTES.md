@@ -6,7 +6,6 @@
 - **Who registers a machine?** We have a maintainer do it and hand the volunteer its token, so that strangers can't skew the results.
 - **Should a maintainer be able to leave out one machine's runs?** Every accepted run counts, even after its machine is retired. So one broken or hostile machine can fill a test's latest 20,000 runs in under a minute, or store about 2.5 GB a day, and only `from` and `through` get round that. The alternative is a filter by machine, which each count's link would carry.
 - **Should revoking a maintainer's token also revoke the tokens that they handed out?** It doesn't, and any maintainer can issue a token for any account. So one who expects to be removed can keep a spare. The alternative is to record who issued each, or to let only the admin manage maintainers.
-- **Should the API refuse to revoke or replace the admin's token?** Both calls succeed, but ADMIN_TOKEN goes on working until the setting is changed, and `has_token` doesn't count it. The alternative is a 409 that says so.
 
 ## What must always hold
 1. Every count that I'm shown equals the number of distinct runs that I can list for it, even if more runs arrive before I look.
@@ -16,7 +15,7 @@
 5. No combination that's left out of a report separates failures from passes better than one that's in it, unless rule 4 omits it.
 6. A machine is suggested for telling two explanations apart exactly when it's registered and able to try a run that does.
 7. A machine can only speak for itself, and only maintainers see the results.
-8. Once I'm told that a token has been revoked or replaced, nothing more is saved with it, even by a request that had already begun.
+8. Once I'm told that a token has been revoked or replaced, it no longer works, whichever account it's for. Nothing more is saved with it, even by a request that had already begun.
 
 ## Other rules
 - A combination is only reported if it selects a larger share of the failures than of the passes. So a test with no passes, or no failures, has no explanations.
@@ -29,4 +28,4 @@
 - A machine is taken to be able to run any test, with any mix of the values that it lists. A setting that it doesn't list can neither match an explanation nor rule one out.
 - A machine's daily limit counts its calls to `POST /runs` and `PUT /capabilities` in any 24 hours. Past it they get 429, and a restart clears the count.
 - If a range of runs has a gap in its numbers, as after an edit to the database by hand, asking for its explanations or closest passes gets 500.
-- Any maintainer can manage any account. ADMIN_TOKEN can't be revoked through the API.
+- Any maintainer can manage any account.

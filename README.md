@@ -6,7 +6,7 @@ A file system test fails on some volunteers' machines and passes on the rest. Th
 `stet release` builds it into out/. It needs Postgres 14 or later, and any number of copies can share the database.
 
     export DATABASE_URL=postgres://user:password@localhost/runs
-    export ADMIN_TOKEN=$(openssl rand -hex 16)    # the first maintainer's token
+    export ADMIN_TOKEN=$(openssl rand -hex 16)    # the admin's token
     out/main &                                    # serves http://127.0.0.1:8080
 
 `HOST` and `PORT` change the address, and `HOSTS` lists the names that it answers to.
@@ -70,6 +70,9 @@ Then ask what the failures share:
 - Wherever there's a `test`, `from` and `through` pick a range of its run numbers.
 - Explanations and closest passes take a `limit` of up to 100, which is 10 by default. Tests, runs and accounts come in pages, so pass a page's `next` as `after`.
 - `GET /healthz` needs no token. It says that the copy is serving, and doesn't try the database.
+
+## Accounts and tokens
+The admin is account 1, a maintainer whom only ADMIN_TOKEN signs in as. To replace that token, change ADMIN_TOKEN and restart every copy. `POST` and `DELETE /accounts/1/token` answer 409 to any maintainer, and the admin is always listed with `has_token` true. A token that an earlier version issued for account 1 gets 401.
 
 ## Limits
 A run has up to 64 settings. A name is up to 64 letters, digits, `.`, `-` or `_`, and a value is a string of 1 to 128 bytes. A test's name and a key are up to 200 bytes, and a body is up to 64 KiB. No stored text may contain U+0000. A machine may call its two routes 200,000 times a day on each copy.

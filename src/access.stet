@@ -20,7 +20,7 @@ pub Role is Json
 pub Role is Row
 
 // The first migration adds this account, which is a maintainer's.
-const admin_id = 1
+pub const admin_id = 1
 
 // Who signed in, and with which stored token. ADMIN_TOKEN isn't stored, so it has no hash.
 pub type Identity { account_id: Int, token_hash: [u8; 32]? }
@@ -52,6 +52,9 @@ pub fn sign_in(request: http.SignInRequest, admin_token: keys.Key) -> auth.SignI
 
 fn find_owner(hash: [u8; 32]) -> auth.LookupResult<Identity> {
   owner = Accounts.whole().find_by_token<TokenOwner>("token_hash", hash) else return :unknown
+
+  // An older database may hold a token that was issued for the admin's account.
+  if owner.id == admin_id { return :unknown }
   :found(Identity { account_id: owner.id, token_hash: hash }, Int(owner.role))
 }
 
@@ -136,6 +139,12 @@ pub fn account_to_change(
 ) -> sql.Writable<Accounts, sql.Everyone> {
   // A change to the admin's row wouldn't stop ADMIN_TOKEN.
   claim if succeeds { id != admin_id }
+
+  if id == admin_id {
+    fail error.conflict(
+      "To replace or revoke the admin's token, change ADMIN_TOKEN and restart every copy."
+    )
+  }
 
   lock_account(edit tx, id)
   Accounts.whole().for_staff(manager.maintainer).where("id = {id}")

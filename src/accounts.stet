@@ -8,7 +8,7 @@ import server/http
 import server/owned
 import server/row
 import server/verbs { Verbs }
-import ./access { Identity, Machine, Maintainer, Manager, Role }
+import ./access { Identity, Machine, Maintainer, Manager, Role, admin_id }
 import ./runs { Capabilities }
 
 pub fn add_routes(edit router: http.Router<Identity>) {
@@ -43,7 +43,7 @@ data Account is Json, Row {
 
 fn list_accounts(maintainer: Maintainer, paging: owned.Wanted<100>) -> Page<Account> {
   rows: sql.Rows<Account> = """
-    select id, name, role, token_hash is not null as has_token, capabilities
+    select id, name, role, id = {admin_id} or token_hash is not null as has_token, capabilities
     from {access.accounts(maintainer)}
     """
   db.page<Account>(rows, "id", paging.page())

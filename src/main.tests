@@ -189,6 +189,21 @@ test "the admin's token can't be replaced or revoked" {
   })
 }
 
+const new_admin_token: Str = "the admin's token after a leak"
+
+test "changing ADMIN_TOKEN and restarting replaces the admin's token, and no other" {
+  with_server(() => {
+    lead = register("lead", :maintainer)
+    kill()
+    Keys.put("ADMIN_TOKEN", new_admin_token.bytes)
+    start([])
+
+    expect admin().get("/tests").status() == 401
+    expect with_token("admin", new_admin_token).get("/tests").status() == 200
+    expect lead.get("/tests").status() == 200
+  })
+}
+
 // An earlier version issued a token for the admin's account, and let `lead` register `helper`.
 fn with_old_database(scene: fn()) {
   test_db.run(
