@@ -238,6 +238,61 @@ test "of the tokens that an earlier version issued, only the one for the admin s
   })
 }
 
+// Returns a client with the token that a reply hands out.
+fn holder_of(name: Str, reply: Reply) -> TestClient {
+  expect reply.status() == 201
+  with_token(name, reply.text_at("token"))
+}
+
+test "only the admin manages other maintainers, and a removed one's machines go on working" {
+  with_server(() => {
+    (lead, helper) = (register("lead", :maintainer), register("helper", :maintainer))
+    pi = register("pi")
+    spare = new_account("spare", :maintainer)
+
+    // A maintainer can't keep a spare, or lock another out.
+    expect helper.post("/accounts", spare).status() == 403
+    expect helper.post("/accounts/2/token", "").status() == 403
+    expect helper.delete("/accounts/2/token").status() == 403
+    expect lead.get("/accounts").int_at("items.size") == 4
+
+    // They manage machines, and a machine manages nobody.
+    rack = holder_of("rack", helper.post("/accounts", new_account("rack", :machine)))
+    new_pi = holder_of("pi", helper.post("/accounts/4/token", ""))
+    expect helper.delete("/accounts/999/token").status() == 404
+    expect submit(pi, "a", "pass").status() == 401
+    expect new_pi.delete("/accounts/1/token").status() == 403
+    expect new_pi.post("/accounts/4/token", "").status() == 403
+
+    // Revoking their token ends the one that they replaced it with, and no machine's.
+    new_helper = holder_of("helper", helper.post("/accounts/3/token", ""))
+    expect helper.get("/tests").status() == 401
+    expect new_helper.get("/tests").status() == 200
+    expect admin().delete("/accounts/3/token").status() == 204
+    expect new_helper.get("/tests").status() == 401
+    for machine in [rack, new_pi] {
+      expect submit(machine, "a", "pass").status() == 201
+      expect machine.get("/tests").status() == 403
+    }
+
+    // Only the admin lets them back in.
+    expect lead.post("/accounts/3/token", "").status() == 403
+    expect listed_has_token() == [true, true, false, true, true]
+    expect holder_of("helper", admin().post("/accounts/3/token", "")).get("/tests").status() == 200
+
+    // A name doesn't make an admin.
+    namesake = register("admin", :maintainer)
+    expect namesake.post("/accounts", spare).status() == 403
+    expect namesake.delete("/accounts/2/token").status() == 403
+    expect admin().delete("/accounts/6/token").status() == 204
+    expect namesake.get("/tests").status() == 401
+
+    // A maintainer can leave.
+    expect lead.delete("/accounts/2/token").status() == 204
+    expect lead.get("/tests").status() == 401
+  })
+}
+
 test "a retired machine is refused, and its runs stay" {
   with_server(() => {
     rig = register("rig")
