@@ -293,6 +293,59 @@ test "only the admin manages other maintainers, and a removed one's machines go 
   })
 }
 
+fn account_rows() -> List<List<Text?>> {
+  test_db.rows("select account::text from account order by id")
+}
+
+test "each kind of caller may change just these tokens, and a refusal changes nothing" {
+  set_time_limit(120s)
+  (method, done) = each(("POST", 201), ("DELETE", 204))
+  caller_at = each(0..3)
+  with_server(() => {
+    callers = [admin(), register("lead", :maintainer), register("pi")]
+    for role in [Role.maintainer, :maintainer, :machine] { _ = register("other", role) }
+    for id in [5, 6] {
+      expect admin().delete("/accounts/{id}/token").status() == 204
+    }
+
+    // Each row has the answers to the admin, to lead and to pi.
+    for (id, statuses) in [
+      (1, [409, 409, 403]),    // the admin
+      (3, [done, done, 403]),  // pi
+      (4, [done, 403, 403]),   // another maintainer
+      (5, [done, 403, 403]),   // a removed maintainer
+      (6, [done, done, 403]),  // a retired machine
+      (7, [404, 404, 403]),
+      (0, [404, 404, 403]),
+      (2, [done, done, 403]),  // lead, whose token this ends
+    ] {
+      before = account_rows()
+      reply = callers[caller_at].call(method, "/accounts/{id}/token", "")
+      expect reply.status() == statuses[caller_at]
+      for at, row in account_rows() {
+        expect row == before[at] or (at + 1 == id and reply.status() == done)
+      }
+    }
+  })
+}
+
+test "a maintainer is told what only the admin can do" {
+  with_server(() => {
+    (lead, _) = (register("lead", :maintainer), register("helper", :maintainer))
+    before = account_rows()
+    for reply in [
+      lead.post("/accounts", new_account("spare", :maintainer)),
+      lead.post("/accounts/3/token", ""),
+      lead.delete("/accounts/3/token"),
+    ] {
+      expect reply.status() == 403
+      expect reply.text_at("error").starts_with("Only the admin can")
+    }
+
+    expect account_rows() == before
+  })
+}
+
 test "a retired machine is refused, and its runs stay" {
   with_server(() => {
     rig = register("rig")
@@ -320,11 +373,15 @@ test "a machine replaces its own capabilities, and no other's" {
 
 // ## Histories of tokens
 
-// A token, and whether any reply has said that it was revoked or replaced.
-data Issued { client: TestClient, account_id: Int, is_ended: Bool = false }
+data Issued {
+  client: TestClient,
+  account_id: Int,
+  obtained_by: Int = 1,    // The account that asked for it.
+  is_ended: Bool = false,  // Whether a reply has said that it was revoked or replaced.
+}
 
 // It picks one of the tokens, or one of the accounts, that there are so far.
-type Pick = Int where 0 <= it < 12
+type Pick = Int where 0 <= it < 20
 
 type TokenChange = register(Role) | replace(Pick) | revoke(Pick)
 data TokenCall { token: Pick, change: TokenChange }
@@ -353,14 +410,14 @@ fn Tokens.send(edit self, call: TokenCall) {
       reply = caller.client.post("/accounts", new_account("admin", role))
       if reply.status() != 201 { return }
       @account_count += 1
-      @add(reply, reply.int_at("id"))
+      @add(reply, reply.int_at("id"), caller.account_id)
     }
     :replace(account) => {
       id = account % @account_count + 1
       reply = caller.client.post("/accounts/{id}/token", "")
       if reply.status() != 201 { return }
       @end(id)
-      @add(reply, id)
+      @add(reply, id, caller.account_id)
     }
     :revoke(account) => {
       id = account % @account_count + 1
@@ -369,9 +426,8 @@ fn Tokens.send(edit self, call: TokenCall) {
   }
 }
 
-fn Tokens.add(edit self, reply: Reply, account_id: Int) {
-  client = with_token("token {@issued.size}", reply.text_at("token"))
-  @issued.push(Issued { client, account_id })
+fn Tokens.add(edit self, reply: Reply, account_id: Int, obtained_by: Int) {
+  @issued.push(Issued { client: holder_of("token {@issued.size}", reply), account_id, obtained_by })
 }
 
 fn Tokens.end(edit self, account_id: Int) {
@@ -393,6 +449,34 @@ test "in any history, a token works until it's reported revoked or replaced" (ca
     expect listed_has_token() == List.filled_by(tokens.account_count, at => {
       tokens.issued.any(token => token.account_id == at + 1 and not token.is_ended)
     })
+  })
+}
+
+test "in any history, a removed maintainer is left with no way in" (calls: TokenCalls) {
+  set_time_limit(120s)
+  with_server(() => {
+    var tokens = Tokens()
+    for call in calls {
+      // The maintainer who's to be removed tries each change first, with their latest token.
+      latest =
+        tokens.issued.find_last_where(token => token.account_id == 2) else panic("lead has one")
+      tokens.send(TokenCall { ..call, token: latest })
+      tokens.send(call)
+    }
+
+    // Anyone but the admin who gets a token for another account has got a machine's.
+    accounts = admin().get("/accounts")
+    for token in tokens.issued {
+      if token.obtained_by == 1 or token.obtained_by == token.account_id { continue }
+      expect accounts.text_at("items.{token.account_id - 1}.role") == "machine"
+    }
+
+    expect admin().delete("/accounts/2/token").status() == 204
+    for token in tokens.issued.filter(token => token.account_id == 2 or token.obtained_by == 2) {
+      refusal = if token.is_ended or token.account_id == 2 { 401 } else { 403 }
+      expect token.client.get("/tests").status() == refusal
+      expect token.client.post("/accounts/4/token", "").status() == refusal
+    }
   })
 }
 
