@@ -16,6 +16,7 @@
 6. A machine is suggested for telling two explanations apart exactly when it's registered and able to try a run that does.
 7. A machine can only speak for itself, and only maintainers see the results.
 8. Once I'm told that a token has been revoked or replaced, it no longer works, whichever account it's for. Nothing more is saved with it, even by a request that had already begun.
+9. No maintainer but the admin can get a token for any maintainer's account but their own. So once I revoke theirs, no token that they obtained from the service can read results or manage accounts.
 
 ## Other rules
 - A combination is only reported if it selects a larger share of the failures than of the passes. So a test with no passes, or no failures, has no explanations.
@@ -28,4 +29,4 @@
 - A machine is taken to be able to run any test, with any mix of the values that it lists. A setting that it doesn't list can neither match an explanation nor rule one out.
 - A machine's daily limit counts its calls to `POST /runs` and `PUT /capabilities` in any 24 hours. Past it they get 429, and a restart clears the count.
 - If a range of runs has a gap in its numbers, as after an edit to the database by hand, asking for its explanations or closest passes gets 500.
-- Any maintainer can manage any account.
+- The routes that replace or revoke a token give a machine 403 whichever account it names. They give any maintainer 404 for an unknown account.

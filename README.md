@@ -72,7 +72,13 @@ Then ask what the failures share:
 - `GET /healthz` needs no token. It says that the copy is serving, and doesn't try the database.
 
 ## Accounts and tokens
-The admin is account 1, a maintainer whom only ADMIN_TOKEN signs in as. To replace that token, change ADMIN_TOKEN and restart every copy. `POST` and `DELETE /accounts/1/token` answer 409 to any maintainer, and the admin is always listed with `has_token` true. A token that an earlier version issued for account 1 gets 401.
+The admin is account 1, a maintainer whom only ADMIN_TOKEN signs in as. To replace that token, change ADMIN_TOKEN and restart every copy. `POST` and `DELETE /accounts/1/token` answer 409 to any maintainer, and the admin is always listed with `has_token` true. A token that an earlier version issued for account 1 gets 401. Another account that's named "admin" is an ordinary one.
+
+Only the admin may register a maintainer, or replace or revoke another maintainer's token. Other maintainers get 403 for those. They may replace or revoke their own token, list the accounts, register machines, and replace or revoke any machine's token.
+
+Revoking a maintainer's token revokes no other. The machines that they registered go on working, since volunteers hold those tokens. **If the maintainer may have kept a machine's token, it has to be replaced.** It can't read results or manage accounts, but it can submit runs and capabilities as that machine.
+
+An earlier version let any maintainer get a token for another, and those tokens go on working. So once every copy is upgraded, look through `GET /accounts`, and revoke or replace any maintainer's token that you aren't sure of.
 
 ## Limits
 A run has up to 64 settings. A name is up to 64 letters, digits, `.`, `-` or `_`, and a value is a string of 1 to 128 bytes. A test's name and a key are up to 200 bytes, and a body is up to 64 KiB. No stored text may contain U+0000. A machine may call its two routes 200,000 times a day on each copy.

@@ -58,8 +58,7 @@ fn find_owner(hash: [u8; 32]) -> auth.LookupResult<Identity> {
   :found(Identity { account_id: owner.id, token_hash: hash }, Int(owner.role))
 }
 
-// An account's own writes, and changes to its token, take turns in the order that they ask. Two
-// maintainers who change each other's tokens at once can deadlock, and one is then run again.
+// An account's own writes, and changes to its token, take turns in the order that they ask.
 //
 // It isn't a lock on the row, since the library may also call `admit` in a read-only transaction.
 fn lock_account(edit tx: Tx, id: Int) {
@@ -91,6 +90,8 @@ pub Manager is verbs.Caller<Identity> {
     Manager { maintainer: by }
   }
 }
+
+fn Manager.account_id(self) -> Int { @maintainer.id.account_id }
 
 // A machine, whose token is held in the same way.
 pub check Machine { owner: auth.Owner }
@@ -126,9 +127,20 @@ pub fn accounts(maintainer: Maintainer) -> sql.Rows<Accounts> {
   Accounts.whole().for_staff(maintainer).read_only()
 }
 
-// It reaches none of the accounts that are already there.
-pub fn accounts_to_add_to(manager: Manager) -> sql.Writable<Accounts, sql.Everyone> {
-  Accounts.whole().for_staff(manager.maintainer).where("false")
+// It reaches none of the accounts that are already there, and only adds those with this role.
+pub fn accounts_to_add_to(manager: Manager, role: Role) -> sql.Writable<Accounts, sql.Everyone> {
+  claim succeeds == (role == :machine or manager.account_id() == admin_id)
+
+  if role == :maintainer and manager.account_id() != admin_id {
+    fail error.forbidden("Only the admin can register a maintainer.")
+  }
+
+  Accounts.whole().for_staff(manager.maintainer).restrict_to("false", after_write: "role = {role}")
+}
+
+// An unknown account gets 404. A role never changes, so this needs no lock.
+fn role_of(edit tx: Tx, manager: Manager, id: Int) -> Role {
+  error.found(tx.one<Role>("select role from {accounts(manager.maintainer)} where id = {id}"))
 }
 
 // This waits for any write that holds the account's token.
@@ -140,10 +152,20 @@ pub fn account_to_change(
   // A change to the admin's row wouldn't stop ADMIN_TOKEN.
   claim if succeeds { id != admin_id }
 
+  // Anyone but the admin only reaches their own account, or a machine's.
+  claim if succeeds and manager.account_id() != admin_id {
+    id == manager.account_id() or role_of(id: id) returned :machine
+  }
+
   if id == admin_id {
     fail error.conflict(
       "To replace or revoke the admin's token, change ADMIN_TOKEN and restart every copy."
     )
+  }
+
+  caller_id = manager.account_id()
+  if caller_id != admin_id and caller_id != id and role_of(edit tx, manager, id) == :maintainer {
+    fail error.forbidden("Only the admin can replace or revoke another maintainer's token.")
   }
 
   lock_account(edit tx, id)

@@ -1,5 +1,5 @@
-// Maintainers register machines and other maintainers, and hand out their tokens. Each machine says
-// what it's able to try.
+// Maintainers register machines, and the admin registers maintainers. Each account gets a token,
+// and each machine says what it's able to try.
 import json { Json }
 import sql { Row }
 import server/auth
@@ -26,7 +26,7 @@ data NewAccount is Json { name: AccountName, role: Role }
 fn add_account(manager: Manager, edit tx: Tx, new: NewAccount) -> http.Response {
   token = auth.new_token()
   id = row.required(tx.execute_one<Int>("""
-    insert into {access.accounts_to_add_to(manager)} (name, role, token_hash)
+    insert into {access.accounts_to_add_to(manager, new.role)} (name, role, token_hash)
     values ({new.name}, {new.role}, {token.hash}) returning id
     """))
 

@@ -114,7 +114,7 @@ test "a maintainer can't undo the revoking of their token by replacing it" {
 
 // Every route that writes, with who may call it and a body that it accepts.
 const writes: List<(Text, Text, Role, Text)> = [
-  ("POST", "/accounts", :maintainer, `{"name":"spare","role":"maintainer"}`),
+  ("POST", "/accounts", :maintainer, `{"name":"spare","role":"machine"}`),
   ("POST", "/accounts/:id/token", :maintainer, `{}`),
   ("DELETE", "/accounts/:id/token", :maintainer, `{}`),
   ("PUT", "/capabilities", :machine, `{"cpu":["arm"]}`),
@@ -138,8 +138,8 @@ test "no route saves anything for a token that has been revoked or replaced" {
     expect served_routes().filter(route => route.0 != "GET").sorted()
       == writes.map(write => (write.0, write.1)).sorted()
 
-    (ann, bob) = (register("ann", role), register("bob", role))
-    path = pattern.replace(":id", "3")
+    (ann, bob, _) = (register("ann", role), register("bob", role), register("pi"))
+    path = pattern.replace(":id", "4")
     before = saved_rows()
     late = ann.with_slow_body(400ms).new_request(method, path, body)
     expect send_while_losing_token(late, admin_method).status() == 401
@@ -151,17 +151,26 @@ test "no route saves anything for a token that has been revoked or replaced" {
   })
 }
 
-test "of two maintainers who revoke each other's tokens at once, only one succeeds" {
+test "two maintainers who revoke each other's tokens at once are both refused" {
   with_server(() => {
     maintainers = ["ann", "bob"].map(name => register(name, :maintainer))
     replies = simulate(only: [], () => tasks.map_index(2, i => {
       maintainers[i].with_slow_body(400ms).call("DELETE", "/accounts/{3 - i}/token", `{}`)
     }))
 
-    expect replies.map(reply => reply.status()).sorted() == [204, 401]
-    for i, reply in replies {
-      expect maintainers[i].get("/tests").status() == if reply.status() == 204 { 200 } else { 401 }
-    }
+    expect replies.map(reply => reply.status()) == [403, 403]
+    for maintainer in maintainers { expect maintainer.get("/tests").status() == 200 }
+  })
+}
+
+test "of two calls that replace their own token at once, only one succeeds" {
+  with_server(() => {
+    ann = register("ann", :maintainer).with_slow_body(400ms)
+    replies = simulate(only: [], () => tasks.map_index(2, _ => ann.post("/accounts/2/token", `{}`)))
+
+    by_status = replies.sorted_by(reply => reply.status())
+    expect by_status.map(reply => reply.status()) == [201, 401]
+    expect holder_of("ann", by_status[0]).get("/tests").status() == 200
   })
 }
 
