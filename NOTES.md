@@ -1,11 +1,7 @@
 # Notes
 
 ## Open questions
-- **What does "best separate" mean?** The spec gives no measure. We use the share of the failures that a combination selects, less the share of the passes. So a rare failure isn't drowned by many passes. It makes no allowance for chance, so read the counts when there are few runs.
-- **Should a combination that only narrows a better one be left out too?** The spec omits one when a simpler one selects *exactly* the same runs, and we omit no others. So the true cause plus an irrelevant setting may be listed, below the true cause.
-- **Who registers a machine?** We have a maintainer do it and hand the volunteer its token, so that strangers can't skew the results.
-- **Should a maintainer be able to leave out one machine's runs?** Every accepted run counts, even after its machine is retired. So one broken or hostile machine can fill a test's latest 20,000 runs in under a minute, or store about 2.5 GB a day, and only `from` and `through` get round that. The alternative is a filter by machine, which each count's link would carry.
-- **Should revoking a maintainer's token also revoke the tokens that they handed out?** It doesn't, and any maintainer can issue a token for any account. So one who expects to be removed can keep a spare. The alternative is to record who issued each, or to let only the admin manage maintainers.
+None.
 
 ## What must always hold
 1. Every count that I'm shown equals the number of distinct runs that I can list for it, even if more runs arrive before I look.
@@ -30,3 +26,16 @@
 - A machine's daily limit counts its calls to `POST /runs` and `PUT /capabilities` in any 24 hours. Past it they get 429, and a restart clears the count.
 - If a range of runs has a gap in its numbers, as after an edit to the database by hand, asking for its explanations or closest passes gets 500.
 - The routes that replace or revoke a token give a machine 403 whichever account it names. They give any maintainer 404 for an unknown account.
+
+### Settled by the owner
+- "Best separate" means the share of the failures that a combination selects, less the share of the passes. It makes no allowance for chance, so read the counts when there are few runs.
+- A combination that only narrows a better one is still reported, unless a simpler one within it selects exactly the same runs.
+- A maintainer registers each machine, and hands the volunteer its token.
+- Every accepted run counts, even after its machine is retired. An analysis can't leave out a machine, so only `from` and `through` get round a broken one's runs.
+- These are accepted as they are:
+  - The 500 for a gap in the run numbers.
+  - A daily limit that's per copy, covers only a machine's two routes and is cleared by a restart.
+  - A run's number telling its machine how many runs the test has.
+  - Each analysis under way needing its own memory, so that some get 503 or 507 when that runs short.
+  - `/healthz` not trying the database.
+  - What README.md lists as only tested, with races tried in only some orders.
