@@ -63,8 +63,8 @@ Then ask what the failures share:
 | `GET /runs?test=&setting=&outcome=` | List runs. `setting` and `outcome` are optional |
 | `GET /closest-passes?test=&setting=` | Get the passes that share the most settings, on average, with the failures that `setting` selects, or with all failures. Each comes with its closest such failure, and how the two differ |
 | `GET /experiments?first=&second=` | List the machines that can try a run which matches one combination and rules out the other, with that run's settings |
-| `POST /accounts`, `GET /accounts` | Register a `machine` or a `maintainer` and get its token, or list them |
-| `POST /accounts/:id/token`, `DELETE /accounts/:id/token` | Replace or revoke a token. Revoking one retires a machine, and its runs stay |
+| `POST /accounts`, `GET /accounts` | Register a `machine` or a `maintainer` and get its token, or list them. Only the admin registers a maintainer |
+| `POST /accounts/:id/token`, `DELETE /accounts/:id/token` | Replace or revoke a token. Revoking one retires a machine, and its runs stay. Only the admin changes another maintainer's |
 
 - `setting`, `first` and `second` are each `name=value`, repeated for a combination.
 - Wherever there's a `test`, `from` and `through` pick a range of its run numbers.
@@ -86,7 +86,7 @@ A run has up to 64 settings. A name is up to 64 letters, digits, `.`, `-` or `_`
 A test can have any number of runs, and up to 20,000 are compared at once. Beyond that the reply is a 422 that says which `from` to pass. With every limit reached, a comparison took 2 to 8 seconds, or up to 20 if the values were all control characters, and about 0.5 GB. One is stopped after 2 minutes. Each that's under way needs its own memory, and gets 503 or 507 if there isn't enough.
 
 ## What's proved, and what's tested
-The proofs are about what's worked out from runs and machines once they've been loaded. They cover any input, but only the requests that get an answer.
+The proofs are about what's worked out from runs and machines once they've been loaded, and about the checks on who manages accounts. They cover any input, but only the requests that get an answer.
 
 Proved of a report:
 - Each count is the number of the loaded runs that have that outcome and every one of those settings. A setting that a run didn't record never matches there.
@@ -105,6 +105,12 @@ Proved of experiments:
 - Of each batch of machines that's loaded, exactly those that can try a run to tell the two explanations apart are listed, once each.
 - A suggested run is one that the machine can try, matches one explanation and records a different value for a setting of the other. If `only_first` or `only_second` is null, there's no such run.
 
+Proved of access:
+- Looking up a stored token never gives the admin.
+- Nobody is given permission to change the admin's token.
+- Only the admin is given permission to register a maintainer, and any maintainer to register a machine.
+- Any other maintainer is only given permission to change their own token, or that of an account whose role was read as `machine`.
+
 Checked on every call, which fails if the check does: the loaded runs have every number in the range, once each. So no later run can join a range that's been counted.
 
 Kept by the database: a machine's key names one run of a test, and no run is changed or deleted.
@@ -115,6 +121,8 @@ Only tested:
 - The last tie-breaks: by names and values among explanations, and by the latest among runs. The search and the closest passes are compared with plain models, on generated runs and at the largest size.
 - That a run is stored once despite retries, crashes, and two copies of the server racing.
 - Who may call each route, and that a machine can't tell what another one reported. A run's `number` does tell it how many runs the test has.
+- That ADMIN_TOKEN signs in as the admin, that the right account's role is read, and that the routes change just the account that they were given permission for.
+- That a token works until it's reported revoked or replaced, and that a removed maintainer is left with none that reads results or manages accounts. Those are tried on generated histories, and with two copies racing.
 - That callers get 503 while the database is down.
 - That no route saves anything for a token that's revoked or replaced while its request is under way. A read that has begun may finish.
 - The limits above, at their edges. The daily limit's test starts from a count that's nearly used up. The time and memory were only measured.

@@ -51,6 +51,8 @@ pub fn sign_in(request: http.SignInRequest, admin_token: keys.Key) -> auth.SignI
 }
 
 fn find_owner(hash: [u8; 32]) -> auth.LookupResult<Identity> {
+  claim if succeeds and result is :found(identity, _) { identity.account_id != admin_id }
+
   owner = Accounts.whole().find_by_token<TokenOwner>("token_hash", hash) else return :unknown
 
   // An older database may hold a token that was issued for the admin's account.
