@@ -4,6 +4,7 @@ import server/http
 import server/verbs { Verbs }
 import ./access { Identity, Maintainer }
 import ./closest { ClosePass }
+import ./filters { WantedFilters }
 import ./history
 import ./queries { WantedRuns, WantedSettings }
 import ./ranking { Limit }
@@ -23,9 +24,10 @@ fn explain(
   maintainer: Maintainer,
   request: http.Request,
   wanted: WantedRuns,
+  filters: WantedFilters,
   most: WantedLimit,
 ) -> Report {
-  window = history.find_window(maintainer, wanted)
+  window = history.find_window(maintainer, wanted, filters.read())
   runs = history.load(maintainer, window)
   request.compute(() => report.report_on(window, runs, most.limit))
 }
@@ -36,11 +38,12 @@ fn list_closest(
   maintainer: Maintainer,
   request: http.Request,
   wanted: WantedRuns,
+  filters: WantedFilters,
   settings: WantedSettings,
   most: WantedLimit,
 ) -> ClosestPasses {
   combination = settings.combination()
-  runs = history.load(maintainer, history.find_window(maintainer, wanted))
+  runs = history.load(maintainer, history.find_window(maintainer, wanted, filters.read()))
   ClosestPasses {
     passes: request.compute(() => closest.closest_passes(runs, combination, most.limit)),
   }

@@ -5,8 +5,10 @@ import sql { Row }
 import server/db { Page, Tx }
 import server/http
 import server/owned
+import server/row
 import server/verbs { Verbs }
-import ./access { Identity, Maintainer }
+import ./access { Identity, Maintainer, Role }
+import ./filters { Filters, WantedFilters }
 import ./queries { WantedRuns, WantedSettings, Window }
 import ./runs { Outcome, Run, Settings }
 
@@ -24,16 +26,38 @@ fn list_tests(maintainer: Maintainer, paging: Paging) -> Page<ListedTest> {
   db.page<ListedTest>(access.tests(maintainer), "name", paging.page())
 }
 
-pub fn find_window(maintainer: Maintainer, wanted: WantedRuns) -> Window {
+pub fn find_window(maintainer: Maintainer, wanted: WantedRuns, take filters: Filters) -> Window {
   test =
     error.found(db.one<Test>("select * from {access.tests(maintainer)} where name = {wanted.test}"))
+  check_machines(maintainer, filters.named_machines())
   through = min(wanted.through else test.run_count, test.run_count)
-  Window { test_id: test.id, test: test.name, from: wanted.from, through }
+  Window { test_id: test.id, test: test.name, from: wanted.from, through, filters }
 }
 
-fn rows_in(maintainer: Maintainer, window: Window) -> sql.Rows<access.Runs> {
+// A retired machine is still a machine.
+fn check_machines(maintainer: Maintainer, ids: [Int]) {
+  if ids.is_empty() { return }
+  found = db.all<Int>(
+    "select id from {access.accounts(maintainer)} where id = any({ids}) and role = {Role.machine}"
+  )
+  if not ids.all(id => found.has(id)) { fail error.not_found("A filter's ID isn't a machine's.") }
+}
+
+fn rows_in_range(maintainer: Maintainer, window: Window) -> sql.Rows<access.Runs> {
   access.runs(maintainer)
     .where("test_id = {window.test_id} and number between {window.from} and {window.through}")
+}
+
+// Counting and listing both start from these rows, so they agree on which runs are kept.
+fn kept_rows(maintainer: Maintainer, window: Window) -> sql.Rows<access.Runs> {
+  filters = window.filters
+  var rows = rows_in_range(maintainer, window)
+  if filters.machine is some(id) { rows = rows.where("machine_id = {id}") }
+  if not filters.without_machines.is_empty() {
+    rows = rows.where("machine_id <> all({filters.without_machines})")
+  }
+
+  rows
 }
 
 // This bounds the time and memory that one request can take.
@@ -43,13 +67,17 @@ data StoredRun is Row { number: Int, outcome: Outcome, settings: json.AsText<Set
 
 // Returns all of the window's runs, with the oldest first.
 pub fn load(maintainer: Maintainer, window: Window) -> List<Run> {
-  claim if succeeds { result.size == max(window.through - window.from + 1, 0) }
-  claim if succeeds {
-    every at, run in result { run.number == window.from + at }
+  claim if succeeds and window.filters.is_empty() {
+    result.size == max(window.through - window.from + 1, 0)
+      and every at, run in result { run.number == window.from + at }
   }
 
-  earliest = window.through - max_loaded_runs + 1
-  if window.from < earliest {
+  claim if succeeds and not window.filters.is_empty() {
+    any count_in_range(_, _) returned stored { stored == max(window.through - window.from + 1, 0) }
+  }
+
+  if latest_left_out(maintainer, window) is some(number) {
+    earliest = number + 1
     fail error.new(
       422,
       "Up to {max_loaded_runs} runs can be compared at once. For the latest, pass from={earliest}.",
@@ -57,8 +85,14 @@ pub fn load(maintainer: Maintainer, window: Window) -> List<Run> {
     )
   }
 
+  // A run that filled a gap later would be listed for a count that didn't include it. Filters leave
+  // gaps of their own, so then the range is counted. That comes first, or such a run could arrive
+  // in time to be counted and too late to be loaded.
+  is_filtered = not window.filters.is_empty()
+  if is_filtered and count_in_range(maintainer, window) != window.range_size() { fail gap_error() }
+
   var loaded = List<Run>()
-  rows = rows_in(maintainer, window)
+  rows = kept_rows(maintainer, window)
   db.each_batch<StoredRun>(
     "select number, outcome, settings from {rows} order by number",
     batch => {
@@ -73,17 +107,26 @@ pub fn load(maintainer: Maintainer, window: Window) -> List<Run> {
     },
   )
 
-  // A run that filled a gap later would be listed for a count that didn't include it.
-  if not fills(loaded, window) {
-    fail error.other("a test's runs have a gap in their numbers")
-  }
-
+  if not is_filtered and not fills(loaded, window) { fail gap_error() }
   loaded
 }
 
+// If the window has too many runs to load, returns the number of the latest that doesn't fit.
+fn latest_left_out(maintainer: Maintainer, window: Window) -> Int? {
+  if window.range_size() <= max_loaded_runs { return none }
+  if window.filters.is_empty() { return window.through - max_loaded_runs }
+  rows = kept_rows(maintainer, window)
+  db.one<Int>("select number from {rows} order by number desc offset {max_loaded_runs} limit 1")
+}
+
+fn count_in_range(maintainer: Maintainer, window: Window) -> Int {
+  row.required(db.one<Int>("select count(*) from {rows_in_range(maintainer, window)}"))
+}
+
+fn gap_error() -> error.Error { error.other("a test's runs have a gap in their numbers") }
+
 fn fills(runs: [Run], window: Window) -> Bool {
-  runs.size == max(window.through - window.from + 1, 0)
-    and every at, run in runs { run.number == window.from + at }
+  runs.size == window.range_size() and every at, run in runs { run.number == window.from + at }
 }
 
 data WantedOutcome is http.Query { outcome: Outcome? = none }
@@ -100,12 +143,14 @@ data ListedRun is Json, Row {
 fn list_runs(
   maintainer: Maintainer,
   wanted: WantedRuns,
+  filters: WantedFilters,
   settings: WantedSettings,
   only: WantedOutcome,
   paging: Paging,
 ) -> Page<ListedRun> {
   combination = json.AsText(settings.combination())
-  var rows = rows_in(maintainer, find_window(maintainer, wanted)).where("settings @> {combination}")
+  window = find_window(maintainer, wanted, filters.read())
+  var rows = kept_rows(maintainer, window).where("settings @> {combination}")
   if only.outcome is some(outcome) { rows = rows.where("outcome = {outcome}") }
   db.page<ListedRun>(rows, "number", paging.page())
 }

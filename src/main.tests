@@ -821,8 +821,15 @@ test "nothing is counted over a range that a late run could still join" {
       expect admin().get("{path}&through=3").status() == 500
       for range in ["through=2", "from=4", "from=4&through=1", "from={Int.max_value()}"] {
         expect admin().get("{path}&{range}").status() == 200
+        expect admin().get("{path}&{range}&machine=2").status() == 200
+      }
+
+      for filter in ["machine=2", "without_machine=2"] {
+        expect admin().get("{path}&{filter}").status() == 500
       }
     }
+
+    expect listed("/runs?test=generic/475&without_machine=2") == [4]
   })
 }
 
@@ -891,6 +898,105 @@ test "ten explanations or closest passes are shown by default, and up to 100 can
       expect admin().get(link).int_at("{list}.size") == 10
       expect admin().get("{link}&limit=100").int_at("{list}.size") == 11
       expect admin().get("{link}&limit=101").status() == 400
+    }
+  })
+}
+
+// ## Filters
+
+// Registers the machines a (2), b (3) and c (4), and returns them. Their runs of the test `t` have
+// three causes of failure.
+fn submit_mixed_causes() -> Map<Text, TestClient> {
+  machines = Map.of(["a", "b", "c"], name => (Text(name), register(name)))
+  for at, (name, run) in [
+    ("a", "fail block_size=1024 compression=zstd cpu=x86"),
+    ("b", "fail block_size=1024 compression=zstd cpu=arm"),
+    ("a", "fail block_size=1024 compression=zstd cpu=x86"),
+    ("b", "fail block_size=1024 compression=zstd cpu=x86"),
+    ("b", "fail block_size=4096 compression=none cpu=arm"),
+    ("b", "fail block_size=1024 compression=none cpu=arm"),
+    ("a", "pass block_size=1024 compression=none cpu=x86"),
+    ("a", "pass block_size=4096 compression=zstd cpu=x86"),
+    ("a", "pass block_size=4096 compression=none cpu=x86"),
+    ("a", "pass block_size=1024 cpu=x86"),
+    ("a", "pass block_size=1024 compression=zstd cpu=x86"),
+    ("c", "fail block_size=4096 compression=none cpu=x86"),
+  ] {
+    expect submit(machines[name], "run {at}", run, "t").int_at("number") == at + 1
+  }
+
+  machines
+}
+
+// The runs that a count's link lists, which have to be as many as it says.
+fn counted(shown: Count) -> List<Int> {
+  numbers = listed(shown.link)
+  expect numbers.size == shown.count
+  numbers
+}
+
+const filtered_routes: List<Text> = ["/runs", "/explanations", "/closest-passes"]
+
+test "runs are kept or dropped by their machine" {
+  with_server(() => {
+    _ = submit_mixed_causes()
+    expect listed("/runs?test=t&machine=3") == [2, 4, 5, 6]
+    expect listed("/runs?test=t&machine=3&from=3&through=5&setting=cpu=arm") == [5]
+    expect listed("/runs?test=t&without_machine=2&without_machine=3") == [12]
+    expect listed("/runs?test=t&machine=4&without_machine=2") == [12]
+    expect listed("/runs?test=t&machine=2&without_machine=2") == []
+    expect closest_at("/closest-passes?test=t&machine=2").map(it => it.1) == [3; 5]
+    expect closest_at("/closest-passes?test=t&without_machine=2") == []
+  })
+}
+
+test "a report leaves out a machine's runs, even once it's retired" {
+  with_server(() => {
+    _ = submit_mixed_causes()
+    link = "/explanations?test=t&without_machine=3"
+    report = report_at(link)
+    expect counted(report.failures) == [1, 3, 12] and counted(report.passes) == [7, 8, 9, 10, 11]
+    expect report.explanations.map(it => (it.settings, it.separation)) == [
+      (settings_of("block_size=1024 compression=zstd"), 7.0 / 15.0),
+      (settings_of("compression=zstd"), 4.0 / 15.0),
+      (settings_of("block_size=4096 compression=none"), 2.0 / 15.0),
+      (settings_of("block_size=1024"), 1.0 / 15.0),
+    ]
+
+    first = report.explanations[0]
+    expect counted(first.failures) == [1, 3] and counted(first.passes) == [11]
+    expect closest_at(first.closest_passes).map(it => it.1) == [3; 5]
+
+    expect admin().delete("/accounts/3/token").status() == 204
+    expect report_at(link) == report
+  })
+}
+
+test "a filter has to be well formed, within its limits, and about a machine" {
+  set_time_limit(120s)
+  with_server(() => {
+    submit_all(["fail cpu=arm"])
+    _ = register("ann", :maintainer)
+    for (filters, status) in [
+      ("machine=2&machine=3", 400),
+      ("machine=2&machine=2", 400),
+      ("machine=", 400),
+      ("machine=rig", 400),
+      ("without_machine=b", 400),
+      ("without_machine=", 400),
+      ("without_machine=2,3", 400),
+      ("without_machine=2&".repeat(200), 200),
+      ("without_machine=2&".repeat(201), 400),
+      ("without_machine=999", 404),
+      ("without_machine=2&without_machine=3", 404),
+      ("machine=1", 404),
+      ("machine=0", 404),
+      ("machine=999&without_machine=2", 404),
+    ] {
+      for path in filtered_routes {
+        reply = admin().get("{path}?test=generic/475&{filters}")
+        expect (path, filters, reply.status()) == (path, filters, status)
+      }
     }
   })
 }

@@ -1,6 +1,7 @@
 // How a query string names some of a test's runs.
 import error
 import server/http
+import ./filters { Filters }
 import ./runs { Name, Settings, TestName, Value }
 
 pub type RunNumber = Int where it >= 1
@@ -12,13 +13,17 @@ pub data WantedRuns is http.Query {
   through: RunNumber? = none,
 }
 
-// A range of a test's runs. It ends at a run that's been committed, so what it holds never changes.
-pub data Window { test_id: Int, test: Text, from: Int, through: Int }
+// The runs in a range of a test's that pass some filters. The range ends at a run that's been
+// committed, so what a window holds never changes.
+pub data Window { test_id: Int, test: Text, from: Int, through: Int, filters: Filters }
+
+// How many runs it would hold without its filters.
+pub fn Window.range_size(self) -> Int { max(@through - @from + 1, 0) }
 
 // The query string for the runs in this window that a combination selects.
 pub fn Window.query(self, combination: Settings) -> Text {
   range = "test={@test.percent_encode()}&from={@from}&through={@through}"
-  ([range] + combination_params("setting", combination)).join("&")
+  ([range] + @filters.params() + combination_params("setting", combination)).join("&")
 }
 
 pub fn rivals_query(first: Settings, second: Settings) -> Text {

@@ -1,0 +1,36 @@
+#!/usr/bin/env python3
+"""Gets round a machine that has sent more runs of a test than can be compared."""
+from service import psql, running
+
+with running() as service:
+    a, b, c = [service.register(name)["id"] for name in "abc"]
+
+    # a sends 30 runs, c sends 20,001, and a sends one more. It's much quicker to put them straight into the database.
+    psql(
+        f"""
+        insert into test (name, run_count) values ('flood', 20032);
+        insert into run (test_id, number, machine_id, key, outcome, settings)
+        select 1, n, case when n between 31 and 20031 then {c} else {a} end, n,
+            case when n % 2 = 0 then 'fail' else 'pass' end, jsonb_build_object('last_digit', (n % 10)::text)
+        from generate_series(1, 20032) n
+        """
+    )
+
+    def counted(path):
+        reply = service.get(path)
+        return reply["failures"]["count"] + reply["passes"]["count"]
+
+    for filters, earliest in [
+        ("", 33),
+        (f"without_machine={b}", 33),
+        (f"without_machine={a}", 32),
+        (f"machine={c}", 32),
+    ]:
+        for route in ["/explanations", "/closest-passes"]:
+            for start in [1, earliest - 1]:
+                status, refusal = service.call("GET", f"{route}?test=flood&{filters}&from={start}")
+                assert (status, refusal["code"]) == (422, "too_many_runs"), (route, filters, start, status)
+                assert f"from={earliest}." in refusal["error"], (route, filters, start, refusal)
+        assert counted(f"/explanations?test=flood&{filters}&from={earliest}") == 20_000
+
+    assert counted(f"/explanations?test=flood&without_machine={c}") == 31
