@@ -1,12 +1,25 @@
 // The filters by which a maintainer sets runs aside, and how a query string spells them.
+import error
 import server/http
+import ./queries { read_combination, spell_pairs }
+import ./runs { Settings }
+import ./search { max_combination_size }
 
 const max_dropped_machines = 200
 
-// A run is kept if it passes all of these.
-pub data Filters { machine: Int? = none, without_machines: List<Int> = [] }
+pub const max_groups = 10
 
-pub fn Filters.is_empty(self) -> Bool { @named_machines().is_empty() }
+// The G in `without=G:name=value`, which gathers settings into a combination.
+type Group = Int where 1 <= it <= max_groups
+
+// A run is kept if it passes all of these.
+pub data Filters {
+  machine: Int? = none,
+  without_machines: List<Int> = [],
+  without: Map<Group, Settings> = Map(),  // It's dropped if any of these selects it.
+}
+
+pub fn Filters.is_empty(self) -> Bool { @named_machines().is_empty() and @without.is_empty() }
 
 pub fn Filters.named_machines(self) -> List<Int> {
   if @machine is some(id) { @without_machines + [id] } else { @without_machines }
@@ -17,17 +30,46 @@ pub fn Filters.params(self) -> List<Text> {
   var params = List<Text>()
   if @machine is some(id) { params.push("machine={id}") }
   for id in @without_machines { params.push("without_machine={id}") }
+  for group, combination in @without {
+    params += spell_pairs(combination).map(pair => "without={group}:{pair}")
+  }
+
   params
 }
 
 type DroppedMachines = List<Int>
   where it.size <= max_dropped_machines, "may be given up to 200 times"
 
-pub data WantedFilters { machine: Int? = none, without_machine: DroppedMachines = [] }
+pub data WantedFilters {
+  machine: Int? = none,
+  without_machine: DroppedMachines = [],
+  without: List<Text> = [],
+}
 
 // An empty `machine=` is refused, and isn't taken to mean every machine.
 pub WantedFilters is http.Query { null_is_none = false }
 
 pub fn WantedFilters.read(self) -> Filters {
-  Filters { machine: @machine, without_machines: @without_machine }
+  Filters { machine: @machine, without_machines: @without_machine, without: read_groups(@without) }
+}
+
+// Reads values such as "1:compression=zstd".
+fn read_groups(values: [Text]) -> Map<Group, Settings> {
+  var pairs_of = Map<Group, List<Text>>()
+  for value in values {
+    (group, pair) =
+      error.check_field("without", cut_group(value), "must be G:name=value, with G from 1 to 10")
+    pairs_of.get_or_insert(group, []).push(pair)
+  }
+
+  if pairs_of.any((_, pairs) => pairs.size > max_combination_size) {
+    fail error.bad_request("A combination in `without` has up to three settings.")
+  }
+
+  Map.of(pairs_of.keys(), group => (group, read_combination("without", pairs_of[group])))
+}
+
+fn cut_group(value: Str) -> (Group, Text)? {
+  (digits, pair) = value.cut(':')
+  (try Group.of(try Int.of(try digits.to_u64())), try pair)
 }

@@ -57,6 +57,12 @@ fn kept_rows(maintainer: Maintainer, window: Window) -> sql.Rows<access.Runs> {
     rows = rows.where("machine_id <> all({filters.without_machines})")
   }
 
+  if not filters.without.is_empty() {
+    // Adding nothing to `settings` has Postgres unpack it once, and not for each combination.
+    dropped = filters.without.map((_, combination) => json.encode(combination))
+    rows = rows.where("not (settings || jsonb_build_object()) @> any({dropped}::text[]::jsonb[])")
+  }
+
   rows
 }
 

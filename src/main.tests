@@ -639,9 +639,10 @@ test "a setting's name is up to 64 bytes and its value 128, wherever they're sen
         rig.put("/capabilities", json.object().put(name, [value]).finish()).status(),
         admin().get("/runs?test=t&setting={setting}").status(),
         admin().get("/closest-passes?test=t&setting={setting}").status(),
+        admin().get("/explanations?test=t&without=1:{setting}").status(),
         admin().get("/experiments?first={setting}&second=a=b").status(),
       ]
-      expect statuses == if fits { [201, 204, 200, 200, 200] } else { [400; 5] }
+      expect statuses == if fits { [201, 204, 200, 200, 200, 200] } else { [400; 6] }
     }
   })
 }
@@ -824,7 +825,7 @@ test "nothing is counted over a range that a late run could still join" {
         expect admin().get("{path}&{range}&machine=2").status() == 200
       }
 
-      for filter in ["machine=2", "without_machine=2"] {
+      for filter in ["machine=2", "without_machine=2", "without=1:cpu=arm"] {
         expect admin().get("{path}&{filter}").status() == 500
       }
     }
@@ -835,12 +836,16 @@ test "nothing is counted over a range that a late run could still join" {
 
 test "a link survives any characters in a test's name or a value" {
   with_server(() => {
-    (rig, name, value) = (register("rig"), "a b+c&d=é/%41#?", `x+y&z="é"%41#;\`)
+    (rig, name, value) = (register("rig"), "a b+c&d=é/%41#?", `x+y&z="é"%41#;2:{,}\`)
     _ = submit(rig, "a", "fail cpu={value}", name)
     _ = submit(rig, "b", "pass cpu=x", name)
     report = report_at("/explanations?test={name.percent_encode()}")
     expect report.explanations[0].settings == settings_of("cpu={value}")
     expect_counts_to_match_lists(report)
+
+    rest =
+      report_at("/explanations?test={name.percent_encode()}&without=1:cpu={value.percent_encode()}")
+    expect counted(rest.failures) == [] and counted(rest.passes) == [2]
   })
 }
 
@@ -972,6 +977,32 @@ test "a report leaves out a machine's runs, even once it's retired" {
   })
 }
 
+test "the runs that a combination selects are set aside, and those that lack a setting stay" {
+  with_server(() => {
+    _ = submit_mixed_causes()
+    query = "test=t&without=1:block_size=1024&without=1:compression=zstd"
+    expect listed("/runs?{query}") == [5, 6, 7, 8, 9, 10, 12]
+    expect closest_at("/closest-passes?{query}") == [(9, 12), (7, 12), (8, 12), (10, 12)]
+
+    report = report_at("/explanations?{query}")
+    first = report.explanations[0]
+    expect (first.settings, first.separation) == (settings_of("cpu=arm"), 2.0 / 3.0)
+    expect counted(first.failures) == [5, 6]
+    expect_counts_to_match_lists(report)
+
+    expect listed("/runs?test=t&without=1:block_size=1024&without=2:compression=zstd") == [5, 9, 12]
+    expect listed("/runs?{query}&without=7:cpu=arm&without_machine=4&from=8") == [8, 9, 10]
+  })
+}
+
+test "filters don't affect experiments" {
+  with_server(() => {
+    expect register("pi").put("/capabilities", `{"cpu":["arm","x86"]}`).status() == 204
+    link = "/experiments?first=cpu=arm&second=cpu=x86"
+    expect admin().get("{link}&without_machine=2&without=1:cpu=arm").int_at("machines.size") == 1
+  })
+}
+
 test "a filter has to be well formed, within its limits, and about a machine" {
   set_time_limit(120s)
   with_server(() => {
@@ -987,6 +1018,21 @@ test "a filter has to be well formed, within its limits, and about a machine" {
       ("without_machine=2,3", 400),
       ("without_machine=2&".repeat(200), 200),
       ("without_machine=2&".repeat(201), 400),
+      ("without=", 400),
+      ("without=cpu=arm", 400),
+      ("without=:cpu=arm", 400),
+      ("without=0:cpu=arm", 400),
+      ("without=11:cpu=arm", 400),
+      ("without=1", 400),
+      ("without=1:cpu", 400),
+      ("without=1:cpu=", 400),
+      ("without=1:cpu=a%00", 400),
+      ("without=1:cpu=arm&without=1:cpu=x86", 400),
+      ("without=1:cpu=arm&without=1:cpu=arm", 400),
+      ("without=1:cpu=arm&without=10:cpu=x86", 200),
+      ("without=1:a=1&without=2:a=1&without=1:b=1&without=1:c=1", 200),
+      ("without=1:a=1&without=2:a=1&without=1:b=1&without=1:c=1&without=1:d=1", 400),
+      ("without_machine=999&without=1", 400),
       ("without_machine=999", 404),
       ("without_machine=2&without_machine=3", 404),
       ("machine=1", 404),
@@ -1131,6 +1177,11 @@ fn set_up_volunteer(name: Str) -> Customer {
   // has to be in the setting's name, since two values for one name are refused.
   for path in ["/runs", "/closest-passes"] {
     expect admin().get("{path}?test=generic/475&setting={name}=on&setting=cpu={name}").status()
+      == 200
+  }
+
+  for path in filtered_routes {
+    expect admin().get("{path}?test=generic/475&without=1:{name}=off&without=1:cpu={name}").status()
       == 200
   }
 

@@ -31,7 +31,12 @@ pub fn rivals_query(first: Settings, second: Settings) -> Text {
 }
 
 fn combination_params(field: Str, combination: Settings) -> List<Text> {
-  combination.map((name, value) => "{field}={name}={value.percent_encode()}")
+  spell_pairs(combination).map(pair => "{field}={pair}")
+}
+
+// Returns each setting's name=value, as it goes in a link.
+pub fn spell_pairs(combination: Settings) -> List<Text> {
+  combination.map((name, value) => "{name}={value.percent_encode()}")
 }
 
 pub data WantedSettings is http.Query { setting: List<Text> = [] }

@@ -11,7 +11,7 @@ with running() as service:
         insert into test (name, run_count) values ('flood', 20032);
         insert into run (test_id, number, machine_id, key, outcome, settings)
         select 1, n, case when n between 31 and 20031 then {c} else {a} end, n,
-            case when n % 2 = 0 then 'fail' else 'pass' end, jsonb_build_object('last_digit', (n % 10)::text)
+            case when n % 2 = 0 then 'fail' else 'pass' end, jsonb_build_object('hundred', (n / 100)::text)
         from generate_series(1, 20032) n
         """
     )
@@ -25,6 +25,7 @@ with running() as service:
         (f"without_machine={b}", 33),
         (f"without_machine={a}", 32),
         (f"machine={c}", 32),
+        ("without=1:hundred=none", 33),
     ]:
         for route in ["/explanations", "/closest-passes"]:
             for start in [1, earliest - 1]:
@@ -34,3 +35,6 @@ with running() as service:
         assert counted(f"/explanations?test=flood&{filters}&from={earliest}") == 20_000
 
     assert counted(f"/explanations?test=flood&without_machine={c}") == 31
+
+    # This drops the last 33 runs.
+    assert counted("/explanations?test=flood&without=1:hundred=200") == 19_999
