@@ -29,7 +29,8 @@ fn explain(
 ) -> Report {
   window = history.find_window(maintainer, wanted, filters.read())
   runs = history.load(maintainer, window)
-  request.compute(() => report.report_on(window, runs, most.limit))
+  names = history.names_of_failing(maintainer, runs)
+  request.compute(() => report.report_on(window, runs, names, most.limit))
 }
 
 data ClosestPasses is Json { passes: List<ClosePass> }

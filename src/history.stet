@@ -10,7 +10,7 @@ import server/verbs { Verbs }
 import ./access { Identity, Maintainer, Role }
 import ./filters { Filters, WantedFilters }
 import ./queries { WantedRuns, WantedSettings, Window }
-import ./runs { Outcome, Run, Settings }
+import ./runs { MachineNames, Outcome, Run, Settings }
 
 pub fn add_routes(edit router: http.Router<Identity>) {
   router.read("GET /tests", list_tests)
@@ -69,7 +69,12 @@ fn kept_rows(maintainer: Maintainer, window: Window) -> sql.Rows<access.Runs> {
 // This bounds the time and memory that one request can take.
 const max_loaded_runs = 20_000
 
-data StoredRun is Row { number: Int, outcome: Outcome, settings: json.AsText<Settings> }
+data StoredRun is Row {
+  number: Int,
+  machine_id: Int,
+  outcome: Outcome,
+  settings: json.AsText<Settings>,
+}
 
 // Returns all of the window's runs, with the oldest first.
 pub fn load(maintainer: Maintainer, window: Window) -> List<Run> {
@@ -100,12 +105,13 @@ pub fn load(maintainer: Maintainer, window: Window) -> List<Run> {
   var loaded = List<Run>()
   rows = kept_rows(maintainer, window)
   db.each_batch<StoredRun>(
-    "select number, outcome, settings from {rows} order by number",
+    "select number, machine_id, outcome, settings from {rows} order by number",
     batch => {
       // Decoded text keeps room for its escapes, which can be six times its size. A copy doesn't.
       for run in batch {
         loaded.push(Run {
           number: run.number,
+          machine_id: run.machine_id,
           outcome: run.outcome,
           settings: copy run.settings.value,
         })
@@ -133,6 +139,16 @@ fn gap_error() -> error.Error { error.other("a test's runs have a gap in their n
 
 fn fills(runs: [Run], window: Window) -> Bool {
   runs.size == window.range_size() and every at, run in runs { run.number == window.from + at }
+}
+
+data Named is Row { id: Int, name: Text }
+
+// Returns the names of the machines that have a failure among these runs.
+pub fn names_of_failing(maintainer: Maintainer, runs: [Run]) -> MachineNames {
+  ids = Set.of(runs.filter_map(run => if run.outcome is :fail { run.machine_id } else { none }))
+  named =
+    db.all<Named>("select id, name from {access.accounts(maintainer)} where id = any({ids.keys()})")
+  Map.of(named, machine => (machine.id, machine.name))
 }
 
 data WantedOutcome is http.Query { outcome: Outcome? = none }

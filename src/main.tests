@@ -13,7 +13,7 @@ import server/test_db
 import server/two_worlds
 import ./closest { ClosePass }
 import ./queries
-import ./report { Count, Report }
+import ./report { Count, Report, TopMachine }
 import ./runs { Capabilities, Settings, Value }
 import ./samples { random_runs, settings_of }
 
@@ -723,7 +723,10 @@ fn report_at(link: Str) -> Report { json.decode<Report>(admin().get(link).body) 
 
 fn expect_counts_to_match_lists(report: Report) {
   var counts: List<Count> = [report.failures, report.passes]
-  for shown in report.explanations { counts.extend([shown.failures, shown.passes]) }
+  for shown in report.explanations {
+    counts.extend([shown.failures, shown.passes, shown.top_machine.failures])
+  }
+
   for shown in counts {
     numbers = listed(shown.link)
     expect numbers.size == shown.count and Set.of(numbers).size == shown.count
@@ -1044,6 +1047,36 @@ test "a filter has to be well formed, within its limits, and about a machine" {
         expect (path, filters, reply.status()) == (path, filters, status)
       }
     }
+  })
+}
+
+// ## Where the failures come from
+
+fn top_of(machine: TopMachine) -> (Int, Text, List<Int>) {
+  (machine.id, machine.name, counted(machine.failures))
+}
+
+fn top_for(combination: Settings, query: Str) -> (Int, Text, List<Int>) {
+  found = report_at("/explanations?test=t&{query}").explanations
+  shown = found.first_where(it => it.settings == combination) else panic("it isn't reported")
+  top_of(shown.top_machine)
+}
+
+test "an explanation names the machine with the most of its failures, or the first among equals" {
+  with_server(() => {
+    _ = submit_mixed_causes()
+    found = report_at("/explanations?test=t").explanations
+    expect (found[0].settings, found[0].separation) == (settings_of("cpu=arm"), 3.0 / 7.0)
+    expect top_of(found[0].top_machine) == (3, "b", [2, 5, 6])
+    expect (found[1].settings, found[1].separation)
+      == (settings_of("block_size=1024 compression=zstd"), 13.0 / 35.0)
+    expect top_of(found[1].top_machine) == (2, "a", [1, 3])
+
+    // Only the kept runs decide it, and its link keeps to them.
+    expect admin().delete("/accounts/3/token").status() == 204
+    expect top_for(found[1].settings, "from=2") == (3, "b", [2, 4])
+    expect top_for(found[1].settings, "from=2&without=4:cpu=arm") == (2, "a", [3])
+    expect top_for(found[1].settings, "machine=2&without_machine=4") == (2, "a", [1, 3])
   })
 }
 

@@ -20,6 +20,11 @@ pub data Window { test_id: Int, test: Text, from: Int, through: Int, filters: Fi
 // How many runs it would hold without its filters.
 pub fn Window.range_size(self) -> Int { max(@through - @from + 1, 0) }
 
+// `id` has to be a machine whose runs the window keeps.
+pub fn Window.on_machine(self, id: Int) -> Window {
+  Window { ..self, filters: Filters { ..@filters, machine: id } }
+}
+
 // The query string for the runs in this window that a combination selects.
 pub fn Window.query(self, combination: Settings) -> Text {
   range = "test={@test.percent_encode()}&from={@from}&through={@through}"

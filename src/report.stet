@@ -3,17 +3,23 @@
 import json { Json }
 import ./queries { Window }
 import ./ranking { Counts, Limit }
-import ./runs { Outcome, Run, Settings, count_matching, has_no_simpler_form, is_same, is_within }
+import ./runs {
+  MachineNames, Outcome, Run, Settings, count_matching, has_no_simpler_form, is_same, is_within,
+}
 import ./search { is_as_good, is_shown_or_outranked, is_worth_showing }
 
 // `link` lists the runs that were counted.
 pub data Count is Json { count: Int, link: Text }
+
+// The machine that has the most of an explanation's failures, and the lowest id among equals.
+pub data TopMachine is Json { id: Int, name: Text, failures: Count }
 
 pub data Explanation is Json {
   settings: Settings,
   separation: F64,
   failures: Count,
   passes: Count,
+  top_machine: TopMachine,
   closest_passes: Text,
   experiments: Text?,  // A link to the machines that could tell this one from the best.
 }
@@ -41,7 +47,7 @@ spec fn Explanation.has_separation(self, all_failures: Int, all_passes: Int) -> 
 }
 
 // `runs` are those in `window`.
-pub fn report_on(window: Window, runs: [Run], limit: Limit) -> Report {
+pub fn report_on(window: Window, runs: [Run], names: MachineNames, limit: Limit) -> Report {
   claim result.failures.count == runs.count(run => run.outcome is :fail)
   claim result.passes.count == runs.count(run => run.outcome is :pass)
   claim every shown in result.explanations {
@@ -81,7 +87,7 @@ pub fn report_on(window: Window, runs: [Run], limit: Limit) -> Report {
   passes = count_of(window, runs, :pass, Settings())
   totals = Counts { failures: failures.count, passes: passes.count }
   best = search.best_combinations(runs, limit)
-  explanations = best.map(found => explain(window, runs, totals, found, best[0]))
+  explanations = best.map(found => explain(window, runs, names, totals, found, best[0]))
   Report {
     test: window.test,
     from: window.from,
@@ -95,15 +101,27 @@ pub fn report_on(window: Window, runs: [Run], limit: Limit) -> Report {
 fn explain(
   window: Window,
   runs: [Run],
+  names: MachineNames,
   totals: Counts,
   combination: Settings,
   best: Settings,
 ) -> Explanation {
-  failures = count_of(window, runs, :fail, combination)
+  failed_on = runs.filter_map(run => {
+    if run.outcome is :fail and run.matches(combination) { run.machine_id } else { none }
+  })
+
+  failures = linked(failed_on.size, window, :fail, combination)
   passes = count_of(window, runs, :pass, combination)
   scaled =
     ranking.scaled_separation(Counts { failures: failures.count, passes: passes.count }, totals)
   separation = F64(scaled) / F64(totals.failures * totals.passes)
+  (id, count) = most_frequent(failed_on)
+  top_machine = TopMachine {
+    id,
+    name: names[id],
+    failures: linked(count, window.on_machine(id), :fail, combination),
+  }
+
   closest_passes = "/closest-passes?{window.query(combination)}"
   experiments: Text? = if combination == best {
     none
@@ -111,12 +129,32 @@ fn explain(
     "/experiments?{queries.rivals_query(best, combination)}"
   }
 
-  Explanation { settings: combination, separation, failures, passes, closest_passes, experiments }
+  Explanation {
+    settings: combination,
+    separation,
+    failures,
+    passes,
+    top_machine,
+    closest_passes,
+    experiments,
+  }
 }
 
+// Returns the id that comes most often, and how often. The lowest wins a tie.
+fn most_frequent(ids: [Int]) -> (Int, Int) {
+  var counts = Map<Int, Int>()
+  for id in ids { counts.increment(id) }
+  top = counts.keys().min_by(id => (-counts[id], id)) else panic("an explanation selects a failure")
+  (top, counts[top])
+}
+
+expect most_frequent([2, 9, 3, 9]) == (9, 2)
+expect most_frequent([9, 3, 2, 9, 4, 3, 4]) == (3, 2)
+
 fn count_of(window: Window, runs: [Run], outcome: Outcome, combination: Settings) -> Count {
-  Count {
-    count: count_matching(runs, outcome, combination),
-    link: "/runs?{window.query(combination)}&outcome={outcome.name}",
-  }
+  linked(count_matching(runs, outcome, combination), window, outcome, combination)
+}
+
+fn linked(count: Int, window: Window, outcome: Outcome, combination: Settings) -> Count {
+  Count { count, link: "/runs?{window.query(combination)}&outcome={outcome.name}" }
 }

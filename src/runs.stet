@@ -21,12 +21,15 @@ pub const max_settings = 64
 // The values that a machine can try for each setting. It can mix them freely.
 pub type Capabilities = Map<Name, List<Value>>
 
+// Machines' names, by their ids.
+pub type MachineNames = Map<Int, Text>
+
 pub type Outcome = pass | fail
 pub Outcome is Json
 pub Outcome is Row
 
 // A test's runs are numbered from 1, in the order that they were accepted.
-pub data Run { number: Int, outcome: Outcome, settings: Settings }
+pub data Run { number: Int, machine_id: Int, outcome: Outcome, settings: Settings }
 
 pub spec fn is_within(part: Settings, whole: Settings) -> Bool {
   every name, value in part { whole.get(name) == value }

@@ -18,9 +18,12 @@ pub fn runs_of(lines: [Str]) -> List<Run> {
   List.filled_by(lines.size, at => {
     (word, settings) = lines[at].cut(' ')
     outcome = Outcome.from_name(word) else panic("a run has no outcome")
-    Run { number: at + 1, outcome, settings: settings_of(settings else "") }
+    Run { number: at + 1, machine_id: 2, outcome, settings: settings_of(settings else "") }
   })
 }
+
+// The ids of the first three machines that are registered.
+fn random_machine(edit rng: random.Rng) -> Int { 2 + rng.below(3) }
 
 // Returns up to 40 runs over five names. They're drawn so that settings often go together, are
 // often unrecorded, and often tie.
@@ -33,7 +36,8 @@ pub fn random_runs(seed: u64) -> List<Run> {
       if not settings.has(name) and rng.below(4) > 0 { settings[name] = "{rng.below(2)}" }
     }
 
-    runs.push(Run { number, outcome: if rng.below(2) == 0 { :fail } else { :pass }, settings })
+    outcome: Outcome = if rng.below(2) == 0 { :fail } else { :pass }
+    runs.push(Run { number, machine_id: random_machine(edit rng), outcome, settings })
   }
 
   runs
@@ -74,7 +78,8 @@ pub fn runs_with_a_cause(seed: u64) -> List<Run> {
       if actual.has(name) and rng.below(100) >= unrecorded_percent { settings[name] = actual[name] }
     }
 
-    runs.push(Run { number, outcome: if has_failed { :fail } else { :pass }, settings })
+    outcome: Outcome = if has_failed { :fail } else { :pass }
+    runs.push(Run { number, machine_id: random_machine(edit rng), outcome, settings })
   }
 
   runs
