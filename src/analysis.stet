@@ -3,6 +3,7 @@ import json { Json }
 import server/http
 import server/verbs { Verbs }
 import ./access { Identity, Maintainer }
+import ./causes { Causes }
 import ./closest { ClosePass }
 import ./filters { WantedFilters }
 import ./history
@@ -15,6 +16,7 @@ pub fn add_routes(edit router: http.Router<Identity>) {
   router.with(http.Options { cpu: 20s, memory: 1 << 30, time_limit: 2m }, group => {
     group.read("GET /explanations", explain)
     group.read("GET /closest-passes", list_closest)
+    group.read("GET /causes", list_causes)
   })
 }
 
@@ -48,4 +50,21 @@ fn list_closest(
   ClosestPasses {
     passes: request.compute(() => closest.closest_passes(runs, combination, most.limit)),
   }
+}
+
+type MinFailures = Int where it >= 1
+
+data WantedFailures is http.Query { min_failures: MinFailures = 5 }
+
+fn list_causes(
+  maintainer: Maintainer,
+  request: http.Request,
+  wanted: WantedRuns,
+  filters: WantedFilters,
+  least: WantedFailures,
+) -> Causes {
+  window = history.find_window(maintainer, wanted, filters.read())
+  runs = history.load(maintainer, window)
+  names = history.names_of_failing(maintainer, runs)
+  causes.find_causes(request, window, runs, names, least.min_failures)
 }

@@ -25,6 +25,15 @@ pub fn Filters.named_machines(self) -> List<Int> {
   if @machine is some(id) { @without_machines + [id] } else { @without_machines }
 }
 
+// Adds a combination to `without`, with the lowest G that's free.
+pub fn Filters.set_aside(edit self, take combination: Settings) {
+  require @without.size < max_groups
+
+  var group = 1
+  while @without.has(Group(group)) { group += 1 }
+  @without[Group(group)] = combination
+}
+
 // The query parameters that ask for these filters.
 pub fn Filters.params(self) -> List<Text> {
   var params = List<Text>()

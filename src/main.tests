@@ -11,6 +11,7 @@ import server/scenarios {
 }
 import server/test_db
 import server/two_worlds
+import ./causes { Causes }
 import ./closest { ClosePass }
 import ./queries
 import ./report { Count, Report, TopMachine }
@@ -620,7 +621,7 @@ test "a test's name and a key are up to 200 bytes" {
 
     expect submit(rig, longest, "pass", longest).status() == 201
     expect admin().get("/runs?test={longest.percent_encode()}").text_at("items.0.key") == longest
-    for path in ["/runs", "/explanations", "/closest-passes"] {
+    for path in filtered_routes {
       expect admin().get("{path}?test={longest.percent_encode()}").status() == 200
       expect admin().get("{path}?test={too_long.percent_encode()}").status() == 400
     }
@@ -820,7 +821,7 @@ test "nothing is counted over a range that a late run could still join" {
     }
 
     expect submit(register("pi"), "a", "pass").int_at("number") == 4
-    for path in [explanations, "/closest-passes?test=generic/475"] {
+    for path in [explanations, "/closest-passes?test=generic/475", "/causes?test=generic/475"] {
       expect admin().get(path).status() == 500
       expect admin().get("{path}&through=3").status() == 500
       for range in ["through=2", "from=4", "from=4&through=1", "from={Int.max_value()}"] {
@@ -943,7 +944,7 @@ fn counted(shown: Count) -> List<Int> {
   numbers
 }
 
-const filtered_routes: List<Text> = ["/runs", "/explanations", "/closest-passes"]
+const filtered_routes: List<Text> = ["/runs", "/explanations", "/closest-passes", "/causes"]
 
 test "runs are kept or dropped by their machine" {
   with_server(() => {
@@ -1077,6 +1078,92 @@ test "an explanation names the machine with the most of its failures, or the fir
     expect top_for(found[1].settings, "from=2") == (3, "b", [2, 4])
     expect top_for(found[1].settings, "from=2&without=4:cpu=arm") == (2, "a", [3])
     expect top_for(found[1].settings, "machine=2&without_machine=4") == (2, "a", [1, 3])
+  })
+}
+
+// ## Causes
+
+fn causes_at(link: Str) -> Causes { json.decode<Causes>(admin().get(link).body) }
+
+// Each cause's settings, separation, failures and passes.
+fn outline(found: Causes) -> List<(Settings, F64, List<Int>, List<Int>)> {
+  found.causes.map(it => (it.settings, it.separation, counted(it.failures), counted(it.passes)))
+}
+
+fn unexplained(found: Causes) -> (List<Int>, List<Int>) {
+  (counted(found.unexplained.failures), counted(found.unexplained.passes))
+}
+
+test "a second cause is worked out on the runs that the first one leaves" {
+  with_server(() => {
+    _ = submit_mixed_causes()
+    found = causes_at("/causes?test=t&min_failures=2")
+    expect (found.test, found.from, found.through) == ("t", 1, 12)
+    expect counted(found.failures).size == 7 and counted(found.passes).size == 5
+    expect outline(found) == [
+      (settings_of("cpu=arm"), 3.0 / 7.0, [2, 5, 6], []),
+      (settings_of("block_size=1024 compression=zstd"), 11.0 / 20.0, [1, 3, 4], [11]),
+    ]
+    expect unexplained(found) == ([12], [7, 8, 9, 10])
+
+    second = found.causes[1]
+    expect top_of(second.top_machine) == (2, "a", [1, 3])
+    expect closest_at(second.closest_passes) == [(11, 4), (10, 4), (8, 4), (7, 4), (9, 4)]
+    rivals = report_at(second.explanations)
+    expect counted(rivals.failures) == [1, 3, 4, 12]
+    expect rivals.explanations[0].settings == second.settings
+  })
+}
+
+test "the causes stop at too few failures, at no explanation, or at ten combinations" {
+  with_server(() => {
+    _ = submit_mixed_causes()
+    by_default = causes_at("/causes?test=t")
+    expect by_default.causes.is_empty()
+    expect unexplained(by_default) == ([1, 2, 3, 4, 5, 6, 12], [7, 8, 9, 10, 11])
+    expect causes_at("/causes?test=t&min_failures=3").causes.size == 2
+    expect causes_at("/causes?test=t&min_failures=4").causes.is_empty()
+
+    link = "/causes?test=t&min_failures=1"
+    all = causes_at(link)
+    expect outline(all)
+      == outline(causes_at("/causes?test=t&min_failures=2"))
+        + [(settings_of("block_size=4096 compression=none"), 3.0 / 4.0, [12], [9])]
+    expect unexplained(all) == ([], [7, 8, 10])
+
+    // Nine combinations that select nothing leave room for one more, whichever G is free.
+    for free in [1, 4, 10] {
+      nine = List
+        .filled_by(10, at => at + 1)
+        .filter(g => g != free)
+        .map(g => "&without={g}:x={g}")
+        .join("")
+      found = causes_at("{link}{nine}")
+      expect outline(found) == [(settings_of("cpu=arm"), 3.0 / 7.0, [2, 5, 6], [])]
+      expect unexplained(found) == ([1, 3, 4, 12], [7, 8, 9, 10, 11])
+      expect causes_at("{link}{nine}&without={free}:x=0").causes.is_empty()
+    }
+  })
+}
+
+test "a cause needs five failures by default" {
+  with_server(() => {
+    submit_all(List.filled(5, Str("fail cpu=arm")) + ["pass cpu=x86"])
+    expect causes_at("/causes?test=generic/475").causes.size == 1
+    expect causes_at("/causes?test=generic/475&from=2").causes.is_empty()
+  })
+}
+
+test "only maintainers ask for causes, and filters that keep nothing count nothing" {
+  with_server(() => {
+    machines = submit_mixed_causes()
+    expect machines["a"].get("/causes?test=t").status() == 403
+    expect admin().get("/causes?test=unknown").status() == 404
+    expect admin().get("/causes?test=t&min_failures=0").status() == 400
+
+    found = causes_at("/causes?test=t&machine=2&without_machine=2")
+    expect found.causes.is_empty() and unexplained(found) == ([], [])
+    expect counted(found.failures) == [] and counted(found.passes) == []
   })
 }
 
@@ -1222,7 +1309,8 @@ fn set_up_volunteer(name: Str) -> Customer {
     people: [machine],
     staff: [admin()],
     staff_only: [
-      "/accounts/*", "/tests", "GET /runs", "/explanations", "/closest-passes", "/experiments",
+      "/accounts/*", "/tests", "GET /runs", "/explanations", "/closest-passes", "/causes",
+      "/experiments",
     ],
   }
 }
@@ -1256,6 +1344,7 @@ test "a machine can't tell what another one reported" {
       "/runs?test=generic/475",
       "/explanations?test=generic/475",
       "/closest-passes?test=generic/475",
+      "/causes?test=generic/475&min_failures=1",
     ])
   })
 }

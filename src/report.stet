@@ -151,7 +151,7 @@ fn most_frequent(ids: [Int]) -> (Int, Int) {
 expect most_frequent([2, 9, 3, 9]) == (9, 2)
 expect most_frequent([9, 3, 2, 9, 4, 3, 4]) == (3, 2)
 
-fn count_of(window: Window, runs: [Run], outcome: Outcome, combination: Settings) -> Count {
+pub fn count_of(window: Window, runs: [Run], outcome: Outcome, combination: Settings) -> Count {
   linked(count_matching(runs, outcome, combination), window, outcome, combination)
 }
 

@@ -27,7 +27,7 @@ with running() as service:
         (f"machine={c}", 32),
         ("without=1:hundred=none", 33),
     ]:
-        for route in ["/explanations", "/closest-passes"]:
+        for route in ["/explanations", "/closest-passes", "/causes"]:
             for start in [1, earliest - 1]:
                 status, refusal = service.call("GET", f"{route}?test=flood&{filters}&from={start}")
                 assert (status, refusal["code"]) == (422, "too_many_runs"), (route, filters, start, status)
@@ -35,6 +35,7 @@ with running() as service:
         assert counted(f"/explanations?test=flood&{filters}&from={earliest}") == 20_000
 
     assert counted(f"/explanations?test=flood&without_machine={c}") == 31
+    assert counted(f"/causes?test=flood&without_machine={c}") == 31
 
     # This drops the last 33 runs.
     assert counted("/explanations?test=flood&without=1:hundred=200") == 19_999
