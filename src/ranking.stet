@@ -80,6 +80,16 @@ fn Ranking.rank(self, counts: Counts, size: Int) -> (Int, Int, Int) {
   (-scaled_separation(counts, @totals), size, -counts.failures)
 }
 
+// No candidate with a lower lead could be kept.
+pub fn Ranking.least_lead(self) -> Int {
+  claim every other: Candidate {
+    if other.counts.lead(@totals) < result { @outranks(other) }
+  }
+
+  last = @best.get(@limit - 1) else return 1
+  scaled_separation(last.counts, @totals)
+}
+
 // Returns false if no combination of `size` settings that begins with `start` and has these counts
 // could be kept. Millions can tie with the last one kept, and `start` rules most of those out.
 pub fn Ranking.may_keep(self, start: [SettingId], counts: Counts, size: Int) -> Bool {

@@ -7,6 +7,7 @@
 // their settings. `stet doc src/search.stet --code` prints the code without it.
 part proofs/search
 
+import hint
 import ./ranking { Candidate, Counts, Limit, Ranking, SettingId }
 import ./runs {
   Name, Outcome, Run, Settings, Value, has_no_simpler_form, is_same, is_within, selected_count,
@@ -226,7 +227,9 @@ fn Search.extend(
     if all.is_wanted(other, chosen, size) { @ranking.covers(other) }
   }
 
-  tallies = @tally(selected)
+  // With more settings to come, a poor lead may yet improve.
+  is_last = chosen.size + 1 == size
+  tallies = @tally(selected, if is_last { @ranking.least_lead() } else { none })
   prove every other: Candidate {
     if all.is_wanted(other, chosen, size) { selected.bounds(other, other.settings[chosen.size]) }
   } by {
@@ -242,7 +245,7 @@ fn Search.extend(
     lead_is_at_most(other.counts, 0, start.totals)
   }
 
-  if chosen.size + 1 == size {
+  if is_last {
     for at, (id, counts) in tallies {
       invariant @ranking.limit == start.limit and @ranking.totals == start.totals
       invariant every other: Candidate {
@@ -276,13 +279,10 @@ fn Search.extend(
     return
   }
 
-  promising = tallies.filter_map(((id, counts)) => {
-    if @is_promising(chosen, counts.failures, size) { id } else { none }
-  })
-
+  promising = tallies.filter(((_, counts)) => @is_promising(chosen, counts.failures, size))
   prove every other: Candidate {
     if all.is_wanted(other, chosen, size) {
-      promising.has(other.settings[chosen.size]) or start.covers(other)
+      (any entry in promising { entry.0 == other.settings[chosen.size] }) or start.covers(other)
     }
   }
 
@@ -331,7 +331,8 @@ fn Search.is_promising(self, chosen: [SettingId], failures: Int, size: Int) -> B
 }
 
 // Counts the selected runs that have each setting, for the settings that a selected failure has.
-fn Search.tally(edit self, selected: Selected) -> List<(SettingId, Counts)> {
+// Given a `least_lead`, it leaves out those whose counts fall short of that.
+fn Search.tally(edit self, selected: Selected, least_lead: Int?) -> List<(SettingId, Counts)> {
   proved require selected.is_ascending()
   claim identical(@ranking, old @ranking)
   claim every (id, counts) in result {
@@ -341,91 +342,135 @@ fn Search.tally(edit self, selected: Selected) -> List<(SettingId, Counts)> {
 
   claim every id: SettingId {
     if count_with(selected.failures, id) > 0 {
-      any entry in result { entry.0 == id }
+      (any entry in result { entry.0 == id })
+        or selected.falls_short(id, @ranking.totals, least_lead)
     }
   }
 
-  var seen = List<SettingId>()
-  for done, run in selected.failures {
-    invariant is_list_of_counted(seen, @scratch)
-    invariant every id: SettingId {
-      failures_at(@scratch, id) == count_with(selected.failures[..done], id)
-    }
-
-    invariant every counts in @scratch { counts.passes == 0 and counts.failures >= 0 }
-
-    for at, id in run {
-      invariant is_list_of_counted(seen, @scratch)
-      invariant every other: SettingId {
-        failures_at(@scratch, other)
-          == count_with(selected.failures[..done], other) + Int(run[..at].has(other))
-      }
-
-      invariant every counts in @scratch { counts.passes == 0 and counts.failures >= 0 }
-
-      if @scratch[id].failures == 0 { seen.push(id) }
-      @scratch[id].failures += 1
-    }
-  }
-
-  spec counted = @scratch
-  for done, run in selected.passes {
-    invariant @scratch.size == counted.size
-    invariant every i, counts in @scratch {
-      counts.failures == counted[i].failures and (counts.failures > 0 or counts.passes == 0)
-    }
-
-    invariant every id in seen {
-      @scratch[id].passes == count_with(selected.passes[..done], id)
-    }
-
-    for at, id in run {
-      invariant @scratch.size == counted.size
-      invariant every i, counts in @scratch {
-        counts.failures == counted[i].failures and (counts.failures > 0 or counts.passes == 0)
-      }
-
-      invariant every other in seen {
-        @scratch[other].passes
-          == count_with(selected.passes[..done], other) + Int(run[..at].has(other))
-      }
-
-      if @scratch[id].failures > 0 { @scratch[id].passes += 1 }
-    }
-  }
+  seen = count_failures(edit @scratch, selected.failures)
+  count_passes(edit @scratch, selected.passes)
 
   spec full = @scratch
+  totals = @ranking.totals
   var tallies = List<(SettingId, Counts)>()
   for at, id in seen {
-    invariant @scratch.size == full.size and tallies.size == at
-    invariant every i in 0..at { tallies[i].0 == seen[i] and tallies[i].1 == full[seen[i]] }
+    invariant @scratch.size == full.size
+    invariant every (other, counts) in tallies { seen.has(other) and counts == full[other] }
+    invariant every i in 0..at {
+      (any entry in tallies { entry.0 == seen[i] })
+        or selected.falls_short(seen[i], totals, least_lead)
+    }
+
     invariant every i in at..seen.size { @scratch[seen[i]] == full[seen[i]] }
     invariant every i, counts in @scratch {
       counts == Counts {} or any k in at..seen.size { seen[k] == i }
     }
 
-    tallies.push((id, replace(edit @scratch[id], Counts {})))
+    counts = replace(edit @scratch[id], Counts {})
+    if least_lead is some(least) and ranking.scaled_separation(counts, totals) < least { continue }
+    tallies.push((id, counts))
   }
 
   tallies
 }
 
-fn Selected.narrowed_by_each(self, ids: [SettingId]) -> Map<SettingId, Selected> {
+// Returns the settings that it counted. This loop and the next take most of a search's time. They
+// don't branch on a count, since the processor can't predict that when a setting has many values.
+fn count_failures(edit scratch: [Counts], failures: [[SettingId]]) -> List<SettingId> {
+  proved require every run in failures { ascends(run) }
+  proved require every counts in scratch { counts.failures == 0 and counts.passes == 0 }
+  claim is_list_of_counted(result, scratch)
+  claim every id: SettingId { failures_at(scratch, id) == count_with(failures, id) }
+  claim every counts in scratch { counts.passes == 0 and counts.failures >= 0 }
+
+  hint.no_inline()
+
+  // Each id is written past the end of those that were seen, and stays there if it's new.
+  var seen = List.filled(min(failures.sum(run => run.size), scratch.size + 1), SettingId(0))
+  var size = 0
+  for done, run in failures {
+    invariant 0 <= size <= seen.size and is_list_of_counted(seen[..size], scratch)
+    invariant every id: SettingId { failures_at(scratch, id) == count_with(failures[..done], id) }
+    invariant every counts in scratch { counts.passes == 0 and counts.failures >= 0 }
+
+    for at, id in run {
+      invariant 0 <= size <= seen.size and is_list_of_counted(seen[..size], scratch)
+      invariant every other: SettingId {
+        failures_at(scratch, other)
+          == count_with(failures[..done], other) + Int(run[..at].has(other))
+      }
+
+      invariant every counts in scratch { counts.passes == 0 and counts.failures >= 0 }
+
+      seen[size] = id
+      size += Int(scratch[id].failures == 0)
+      scratch[id].failures += 1
+    }
+  }
+
+  seen.truncate(size)
+  seen
+}
+
+// It only counts them for the settings that a failure has.
+fn count_passes(edit scratch: [Counts], passes: [[SettingId]]) {
+  proved require every run in passes { ascends(run) }
+  proved require every counts in scratch { counts.passes == 0 }
+  claim every i, counts in scratch { counts.failures == (old scratch)[i].failures }
+  claim every counts in scratch { counts.failures > 0 or counts.passes == 0 }
+  claim every id: SettingId {
+    if failures_at(scratch, id) > 0 { scratch[id].passes == count_with(passes, id) }
+  }
+
+  hint.no_inline()
+  for done, run in passes {
+    invariant every i, counts in scratch {
+      counts.failures == (old scratch)[i].failures and (counts.failures > 0 or counts.passes == 0)
+    }
+
+    invariant every id: SettingId {
+      if failures_at(scratch, id) > 0 { scratch[id].passes == count_with(passes[..done], id) }
+    }
+
+    for at, id in run {
+      invariant every i, counts in scratch {
+        counts.failures == (old scratch)[i].failures and (counts.failures > 0 or counts.passes == 0)
+      }
+
+      invariant every other: SettingId {
+        if failures_at(scratch, other) > 0 {
+          scratch[other].passes == count_with(passes[..done], other) + Int(run[..at].has(other))
+        }
+      }
+
+      scratch[id].passes += Int(scratch[id].failures > 0)
+    }
+  }
+}
+
+fn Selected.with_room_for(counts: Counts) -> Selected {
+  var empty = Selected {}
+  empty.failures.reserve(counts.failures)
+  empty.passes.reserve(counts.passes)
+  empty
+}
+
+fn Selected.narrowed_by_each(self, tallies: [(SettingId, Counts)]) -> Map<SettingId, Selected> {
   proved require @is_ascending()
-  claim every id in ids { result.has(id) }
+  claim every (id, _) in tallies { result.has(id) }
   claim every id, group in result {
     group.failures == after_each(@failures, id) and group.passes == after_each(@passes, id)
   }
 
-  var groups = Map.of(ids, id => (id, Selected {}))
+  var groups = Map.of(tallies, ((id, counts)) => (id, Selected.with_room_for(counts)))
   for done, run in @failures {
-    invariant every id in ids { groups.has(id) }
+    invariant every (id, _) in tallies { groups.has(id) }
     invariant every id, group in groups {
       group.failures == after_each(@failures[..done], id) and group.passes.is_empty()
     }
 
     for at, id in run {
-      invariant every other in ids { groups.has(other) }
+      invariant every (other, _) in tallies { groups.has(other) }
       invariant every other, group in groups {
         group.failures == after_each(@failures[..done + Int(run[..at].has(other))], other)
           and group.passes.is_empty()
@@ -437,14 +482,14 @@ fn Selected.narrowed_by_each(self, ids: [SettingId]) -> Map<SettingId, Selected>
   }
 
   for done, run in @passes {
-    invariant every id in ids { groups.has(id) }
+    invariant every (id, _) in tallies { groups.has(id) }
     invariant every id, group in groups {
       group.failures == after_each(@failures, id)
         and group.passes == after_each(@passes[..done], id)
     }
 
     for at, id in run {
-      invariant every other in ids { groups.has(other) }
+      invariant every (other, _) in tallies { groups.has(other) }
       invariant every other, group in groups {
         group.passes == after_each(@passes[..done + Int(run[..at].has(other))], other)
           and group.failures == after_each(@failures, other)

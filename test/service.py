@@ -23,7 +23,7 @@ class Service:
             method=method,
         )
         try:
-            reply = urllib.request.urlopen(request, timeout=60)
+            reply = urllib.request.urlopen(request, timeout=130)
         except urllib.error.HTTPError as refusal:
             reply = refusal
         with reply:

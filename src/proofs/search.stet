@@ -97,6 +97,16 @@ proof fn lead_is_at_most(counts: Counts, failures: Int, totals: Counts) {
 
 spec fn failures_at(scratch: [Counts], id: SettingId) -> Int { scratch.get(id)?.failures else 0 }
 
+spec fn Selected.falls_short(self, id: SettingId, totals: Counts, least_lead: Int?) -> Bool {
+  least_lead is some(least)
+    and ranking.lead(
+      count_with(@failures, id),
+      count_with(@passes, id),
+      totals.failures,
+      totals.passes,
+    ) < least
+}
+
 // `seen` has each setting with a failure, once.
 spec fn is_list_of_counted(seen: [SettingId], scratch: [Counts]) -> Bool {
   seen.all_distinct(id => id)
