@@ -1,10 +1,13 @@
-// Finds a test's causes one at a time, by setting aside the runs that each one selects.
+// Finds a test's causes one at a time, by setting aside the runs that each one selects. As in a
+// report, the search only proposes them, and their counts are worked out from the runs themselves.
 import json { Json }
 import server/http
 import ./filters { max_groups }
 import ./queries { Window }
+import ./ranking { Counts }
 import ./report { Count, TopMachine, count_of }
-import ./runs { MachineNames, Run, Settings }
+import ./runs { MachineNames, Outcome, Run, Settings, count_matching, is_within, selected_count }
+import ./search
 
 // The first explanation of the runs that earlier causes left.
 pub data Cause is Json {
@@ -29,7 +32,22 @@ pub data Causes is Json {
   unexplained: Unexplained,
 }
 
-// `runs` are those in `window`. Each step is computed by itself, since `compute` could only set
+// The runs that none of these causes selects.
+spec fn left_by(causes: [Cause], runs: [Run]) -> [Run] {
+  last = causes.last() else return runs
+  left_by(causes[..causes.size - 1], runs).filter(run => not is_within(last.settings, run.settings))
+}
+
+spec fn total(runs: [Run], outcome: Outcome) -> Int { runs.count(run => run.outcome == outcome) }
+
+spec fn Cause.describes(self, runs: [Run]) -> Bool {
+  opaque
+  @failures.count == selected_count(runs, :fail, @settings)
+    and @passes.count == selected_count(runs, :pass, @settings)
+    and @top_machine.is_top_for(@settings, runs)
+}
+
+// `runs` are those in `window`. Each search is computed by itself, since `compute` could only set
 // runs aside in a copy of them, which would double the memory.
 pub fn find_causes(
   request: http.Request,
@@ -38,13 +56,60 @@ pub fn find_causes(
   names: MachineNames,
   min_failures: Int,
 ) -> Causes {
+  // Each cause is worked out on the runs that the earlier ones left, and the rest are unexplained.
+  claim if succeeds {
+    every at, cause in result.causes {
+      cause.describes(left_by(result.causes[..at], old runs))
+        and cause.failures.count >= min_failures
+    }
+  }
+
+  claim if succeeds {
+    result.unexplained.failures.count == total(left_by(result.causes, old runs), :fail)
+      and result.unexplained.passes.count == total(left_by(result.causes, old runs), :pass)
+  }
+
+  // No run is counted twice, or lost.
+  claim if succeeds {
+    result.failures.count == total(old runs, :fail)
+      and result.failures.count
+        == result.causes.sum(cause => cause.failures.count) + result.unexplained.failures.count
+  }
+
+  claim if succeeds {
+    result.passes.count == total(old runs, :pass)
+      and result.passes.count
+        == result.causes.sum(cause => cause.passes.count) + result.unexplained.passes.count
+  }
+
+  // The links have no more combinations than a request may.
+  claim if succeeds {
+    result.causes.size <= max(10 - window.filters.without.size, 0)
+  }
+
   failures = count_of(window, runs, :fail, Settings())
   passes = count_of(window, runs, :pass, Settings())
 
   var causes = List<Cause>(), left = runs, narrowed = window
   while narrowed.filters.without.size < max_groups {
-    cause = request.compute(() => first_cause(narrowed, left, names)) else break
+    invariant identical(left, left_by(causes, old runs))
+    invariant narrowed.filters.without.size == window.filters.without.size + causes.size
+    invariant causes.is_empty() or narrowed.filters.without.size <= 10
+    invariant every at, found in causes {
+      found.describes(left_by(causes[..at], old runs)) and found.failures.count >= min_failures
+    }
+
+    invariant failures.count == causes.sum(found => found.failures.count) + total(left, :fail)
+    invariant passes.count == causes.sum(found => found.passes.count) + total(left, :pass)
+
+    [best] = request.compute(() => search.best_combinations(left, 1)) else break
+    cause = describe(narrowed, left, names, best)
     if cause.failures.count < min_failures { break }
+
+    prove cause.failures.count == selected_count(left, :fail, cause.settings)
+    prove cause.passes.count == selected_count(left, :pass, cause.settings)
+    proof one_more_cause(causes, cause, old runs)
+    proof counts_split(left, cause.settings)
     left.retain(run => not run.matches(cause.settings))
     narrowed.filters.set_aside(cause.settings)
     causes.push(cause)
@@ -64,16 +129,40 @@ pub fn find_causes(
   }
 }
 
-fn first_cause(window: Window, runs: [Run], names: MachineNames) -> Cause? {
-  found = report.report_on(window, runs, names, 1)
-  best = try found.explanations.first()
+fn describe(window: Window, runs: [Run], names: MachineNames, best: Settings) -> Cause {
+  claim result.describes(runs)
+
+  totals = Counts {
+    failures: count_matching(runs, :fail, Settings()),
+    passes: count_matching(runs, :pass, Settings()),
+  }
+
+  first = report.explain(window, runs, names, totals, best, best)
   Cause {
-    settings: best.settings,
-    separation: best.separation,
-    failures: best.failures,
-    passes: best.passes,
-    top_machine: best.top_machine,
-    closest_passes: best.closest_passes,
+    settings: first.settings,
+    separation: first.separation,
+    failures: first.failures,
+    passes: first.passes,
+    top_machine: first.top_machine,
+    closest_passes: first.closest_passes,
     explanations: "/explanations?{window.query(Settings())}",
   }
+}
+
+proof fn one_more_cause(causes: [Cause], next: Cause, runs: [Run]) {
+  claim every at in 0..=causes.size { identical((causes + [next])[..at], causes[..at]) }
+  claim identical(
+    left_by(causes + [next], runs),
+    left_by(causes, runs).filter(run => not is_within(next.settings, run.settings)),
+  )
+}
+
+proof fn counts_split(runs: [Run], combination: Settings) {
+  claim every outcome: Outcome {
+    total(runs, outcome)
+      == selected_count(runs, outcome, combination)
+        + total(runs.filter(run => not is_within(combination, run.settings)), outcome)
+  }
+
+  if runs.size > 0 { counts_split(runs[..runs.size - 1], combination) }
 }

@@ -5,6 +5,7 @@ import ./queries { Window }
 import ./ranking { Counts, Limit }
 import ./runs {
   MachineNames, Outcome, Run, Settings, count_matching, has_no_simpler_form, is_same, is_within,
+  selected_count,
 }
 import ./search { is_as_good, is_shown_or_outranked, is_worth_showing }
 
@@ -37,6 +38,18 @@ spec fn counts_exactly(shown: Count, runs: [Run], outcome: Outcome, combination:
   shown.count == runs.count(run => run.outcome == outcome and is_within(combination, run.settings))
 }
 
+spec fn failures_on(machine_id: Int, runs: [Run], combination: Settings) -> Int {
+  runs.count(run => {
+    run.outcome is :fail and is_within(combination, run.settings) and run.machine_id == machine_id
+  })
+}
+
+pub spec fn TopMachine.is_top_for(self, combination: Settings, runs: [Run]) -> Bool {
+  @failures.count == failures_on(@id, runs, combination) and every other: Int {
+    (failures_on(other, runs, combination), @id) <= (@failures.count, other)
+  }
+}
+
 // This is failures / all_failures - passes / all_passes, over one denominator.
 spec fn Explanation.has_separation(self, all_failures: Int, all_passes: Int) -> Bool {
   identical(
@@ -56,6 +69,9 @@ pub fn report_on(window: Window, runs: [Run], names: MachineNames, limit: Limit)
   }
 
   claim every shown in result.explanations { has_no_simpler_form(shown.settings, runs) }
+
+  // No machine has more of its failures than `top_machine`, and none with a lower id has as many.
+  claim every shown in result.explanations { shown.top_machine.is_top_for(shown.settings, runs) }
 
   // `separation` follows from the counts that are shown.
   claim every shown in result.explanations {
@@ -98,7 +114,7 @@ pub fn report_on(window: Window, runs: [Run], names: MachineNames, limit: Limit)
   }
 }
 
-fn explain(
+pub fn explain(
   window: Window,
   runs: [Run],
   names: MachineNames,
@@ -106,10 +122,13 @@ fn explain(
   combination: Settings,
   best: Settings,
 ) -> Explanation {
-  failed_on = runs.filter_map(run => {
-    if run.outcome is :fail and run.matches(combination) { run.machine_id } else { none }
-  })
+  claim identical(result.settings, combination)
+  claim counts_exactly(result.failures, runs, :fail, combination)
+  claim counts_exactly(result.passes, runs, :pass, combination)
+  claim result.has_separation(totals.failures, totals.passes)
+  claim result.top_machine.is_top_for(combination, runs)
 
+  failed_on = machines_of_failures(runs, combination)
   failures = linked(failed_on.size, window, :fail, combination)
   passes = count_of(window, runs, :pass, combination)
   scaled =
@@ -140,10 +159,36 @@ fn explain(
   }
 }
 
+// Returns a machine's id for each failure that the combination selects.
+fn machines_of_failures(runs: [Run], combination: Settings) -> List<Int> {
+  claim result.size == selected_count(runs, :fail, combination)
+  claim every id: Int {
+    result.count(it => it == id) == failures_on(id, runs, combination)
+  }
+
+  runs.filter_map(run => {
+    if run.outcome is :fail and run.matches(combination) { run.machine_id } else { none }
+  })
+}
+
 // Returns the id that comes most often, and how often. The lowest wins a tie.
 fn most_frequent(ids: [Int]) -> (Int, Int) {
+  claim result.1 == ids.count(id => id == result.0)
+  claim every other: Int {
+    (ids.count(id => id == other), result.0) <= (result.1, other)
+  }
+
   var counts = Map<Int, Int>()
-  for id in ids { counts.increment(id) }
+  for at, id in ids {
+    invariant every other: Int {
+      (counts.get(other) else 0) == ids[..at].count(it => it == other)
+    }
+
+    invariant every _, count in counts { count > 0 }
+
+    counts.increment(id)
+  }
+
   top = counts.keys().min_by(id => (-counts[id], id)) else panic("an explanation selects a failure")
   (top, counts[top])
 }
