@@ -13,9 +13,9 @@ rng = random.Random(1)
 
 
 def twins(numbers_of):
-    """Each failure but ten has a pass just like it, so no combination can be skipped as too weak."""
+    """Each failure but nine has a pass just like it, so no combination can be skipped as too weak."""
     pairs = [numbers_of(n) for n in range(MOST_RUNS // 2 - 10)]
-    lone = [(["fail", "pass"][n % 2], [MOST_RUNS + n] * len(NAMES)) for n in range(20)]
+    lone = [(["fail", "pass"][n % 2], [MOST_RUNS + n] * len(NAMES)) for n in range(1, 20)]
     return [(outcome, numbers) for numbers in pairs for outcome in ["fail", "pass"]] + lone
 
 
@@ -24,7 +24,7 @@ SHAPES = {
     "tied": tied_runs(),
     "best-last": sorted(tied_runs(), reverse=True),
     "unique-twins": twins(lambda n: [n] * len(NAMES)),
-    **{f"twins-of-{values}": twins(lambda _: [rng.randrange(values) for _ in NAMES]) for values in [1, 2, 100, 3000]},
+    **{f"twins-of-{values}": twins(lambda _: [rng.randrange(values) for _ in NAMES]) for values in [2, 20, 50, 100, 3000]},
 }
 
 with running() as service:
