@@ -30,7 +30,7 @@ None.
 - A filter with an empty value, such as `machine=`, is malformed. A machine that's named twice in `without_machine` counts twice toward the 200, and two combinations that are alike count as two of the ten.
 - Filters don't change a reply's `from` and `through`, so `through` may be the number of a run that was dropped.
 - A link keeps the G of each combination that was asked for. A cause that's set aside takes the lowest G that's free.
-- Equally good causes go in the order of a report. So a first explanation with too few failures ends the search, even if a later one has enough.
+- A first explanation with fewer than `min_failures` failures ends the causes, even if a lower one has enough.
 - The routes that replace or revoke a token give a machine 403 whichever account it names. They give any maintainer 404 for an unknown account.
 
 ### Settled by the owner

@@ -35,6 +35,8 @@ Then ask what the failures share:
   "separation": 1,
   "failures": {"count": 1, "link": "/runs?test=generic%2F475&from=1&through=3&setting=compression=zstd&outcome=fail"},
   "passes": {"count": 0, "link": "/runs?test=generic%2F475&from=1&through=3&setting=compression=zstd&outcome=pass"},
+  "top_machine": {"id": 2, "name": "pi",
+    "failures": {"count": 1, "link": "/runs?test=generic%2F475&from=1&through=3&machine=2&setting=compression=zstd&outcome=fail"}},
   "closest_passes": "/closest-passes?test=generic%2F475&from=1&through=3&setting=compression=zstd",
   "experiments": "/experiments?first=block_size=1024&second=compression=zstd"
 }
@@ -50,6 +52,43 @@ Then ask what the failures share:
   "only_second": {"compression": "zstd", "block_size": "4096"}}]}
 ```
 
+## Finding a second cause
+A report is filled with the loudest cause and its variations. `/causes` takes the first explanation, sets aside every run that it selects, and starts again on what's left. Suppose that the test `t` has 7 failures and 5 passes:
+
+    curl -s "$api/causes?test=t&min_failures=2" -H "$maintainer" |
+      jq -c '.causes[], .unexplained | [.settings, .failures.count, .passes.count]'
+
+```json
+[{"cpu":"arm"},3,0]
+[{"block_size":"1024","compression":"zstd"},3,1]
+[null,1,4]
+```
+
+So there are two causes, and one failure is unexplained. Each run is counted once, under the first cause that selects it. A cause has an explanation's fields, worked out on the runs that were left at its step. In place of `experiments` it has `explanations`, a link to that step's report, which shows its rivals. To set the first cause aside by hand, ask for this:
+
+    curl "$api/explanations?test=t&without=1:cpu=arm" -H "$maintainer"
+
+It stops when there's no explanation, when the first has fewer than `min_failures` failures (5 by default), or when ten combinations are set aside, counting those in your own `without`.
+
+**A cause with few failures may be chance.** Among so many combinations, some will fit a handful of failures by accident, and more so at each later step. Read its counts and its rivals, and confirm it with new runs.
+
+## Leaving out a broken machine
+A machine with bad memory makes its own hardware look like the cause. Each explanation's `top_machine` is the machine with the most of its failures, or the one with the lowest ID among equals:
+
+    curl -s "$api/explanations?test=t" -H "$maintainer" |
+      jq -c '.explanations[0] | [.settings, .failures.count, .top_machine.id, .top_machine.failures.count]'
+
+```json
+[{"cpu":"arm"},3,3,3]
+```
+
+All three of these failures come from machine 3, so suspect the machine. Look at its runs alone, and then see whether the explanation survives without them:
+
+    curl "$api/runs?test=t&machine=3" -H "$maintainer"
+    curl "$api/explanations?test=t&without_machine=3" -H "$maintainer"
+
+Filters store nothing, so pass them with each request. Retiring the machine stops new runs, but its old ones still count.
+
 ## Routes
 | A machine calls | To |
 |-|-|
@@ -60,6 +99,7 @@ Then ask what the failures share:
 |-|-|
 | `GET /tests` | List the tests |
 | `GET /explanations?test=` | Get the best combinations, with their counts |
+| `GET /causes?test=&min_failures=` | Get one cause after another, and the runs that are left unexplained |
 | `GET /runs?test=&setting=&outcome=` | List runs. `setting` and `outcome` are optional |
 | `GET /closest-passes?test=&setting=` | Get the passes that share the most settings, on average, with the failures that `setting` selects, or with all failures. Each comes with its closest such failure, and how the two differ |
 | `GET /experiments?first=&second=` | List the machines that can try a run which matches one combination and rules out the other, with that run's settings |
@@ -68,6 +108,11 @@ Then ask what the failures share:
 
 - `setting`, `first` and `second` are each `name=value`, repeated for a combination.
 - Wherever there's a `test`, `from` and `through` pick a range of its run numbers.
+- Those routes also take these filters, and answer as if only the runs that pass them all existed. Their links to each other carry the range and the filters.
+  - `machine=ID`, given once, keeps only that machine's runs.
+  - `without_machine=ID`, given up to 200 times, drops those machines' runs.
+  - `without=G:name=value` drops the runs that a combination selects. G is 1 to 10, and the one to three settings with the same G form one combination. A run that didn't record one of them stays.
+  - A malformed filter gets 400, and an ID that isn't a machine's gets 404. A retired machine can be named.
 - Explanations and closest passes take a `limit` of up to 100, which is 10 by default. Tests, runs and accounts come in pages, so pass a page's `next` as `after`.
 - `GET /healthz` needs no token. It says that the copy is serving, and doesn't try the database.
 
@@ -83,7 +128,7 @@ An earlier version let any maintainer get a token for another, and those tokens 
 ## Limits
 A run has up to 64 settings. A name is up to 64 letters, digits, `.`, `-` or `_`, and a value is a string of 1 to 128 bytes. A test's name and a key are up to 200 bytes, and a body is up to 64 KiB. No stored text may contain U+0000. A machine may call its two routes 200,000 times a day on each copy.
 
-A test can have any number of runs, and up to 20,000 are compared at once. Beyond that the reply is a 422 that says which `from` to pass. With every limit reached, a comparison took 2 to 8 seconds, or up to 20 if the values were all control characters, and about 0.5 GB. One is stopped after 2 minutes. Each that's under way needs its own memory, and gets 503 or 507 if there isn't enough.
+A test can have any number of runs, and up to 20,000 are compared at once, not counting those that the filters drop. Beyond that the reply is a 422 that names the smallest `from` that fits. With every limit reached, a comparison took 3 to 15 seconds, or up to 26 if the values were all control characters, and about 0.6 GB. Ten causes took 25 seconds among random runs, and up to 90 among runs that were made to be hard. A request is stopped after 2 minutes. Each that's under way needs its own memory, and gets 503 or 507 if there isn't enough.
 
 ## What's proved, and what's tested
 The proofs are about what's worked out from runs and machines once they've been loaded, and about the checks on who manages accounts. They cover any input, but only the requests that get an answer.
@@ -92,8 +137,14 @@ Proved of a report:
 - Each count is the number of the loaded runs that have that outcome and every one of those settings. A setting that a run didn't record never matches there.
 - Each explanation has one to three settings, and selects a larger share of the failures than of the passes. Its `separation` is worked out from the counts that are shown. None is shown twice.
 - No explanation has a simpler combination within it that selects the same runs.
+- `top_machine`'s count is the number of the explanation's failures that have that machine's ID. No machine has more, and none with a lower ID has as many.
 - The best comes first: by separation, then by fewer settings, and then by more failures.
 - A combination of up to three settings that selects a larger share of the failures than of the passes is left out for only two reasons. Either a simpler one within it selects the same runs, or the report has `limit` others that are at least as good.
+
+Proved of causes:
+- A cause's counts and top machine are those of the loaded runs that no earlier cause selects. The unexplained counts are of the runs that no cause selects.
+- Those counts add up to the totals, so each loaded run is counted once.
+- Each cause has at least `min_failures` failures, and no cause takes the combinations that are set aside past ten.
 
 Proved of the closest passes:
 - Each is a loaded pass, with that run's number and settings. No two have the same settings.
@@ -111,12 +162,15 @@ Proved of access:
 - Only the admin is given permission to register a maintainer, and any maintainer to register a machine.
 - Any other maintainer is only given permission to change their own token, or that of an account whose role was read as `machine`.
 
-Checked on every call, which fails if the check does: the loaded runs have every number in the range, once each. So no later run can join a range that's been counted.
+Checked on every call, which fails if the check does: the range has a run for every number in it. Without filters that's checked of the loaded runs, and with them the database counts the range first. So no later run can join a range that's been counted.
 
 Kept by the database: a machine's key names one run of a test, and no run is changed or deleted.
 
 Only tested:
 - That the routes load the right runs, pass on what was asked for and send what was worked out, and that a count's link lists the runs that were counted.
+- Reading the filters, dropping just the runs that they name, and carrying them in links. Filtered reports and their links are compared with a plain model, on generated runs and filters.
+- That each cause is the first explanation of what's left, with that explanation's `separation`, and that the causes don't stop early. They're compared with plain models too, on generated runs and at the largest size.
+- That a top machine has the right name.
 - Finding the registered machines and joining their batches, against trying every run on 36 machines, and with 5,000 on the built program.
 - The last tie-breaks: by names and values among explanations, and by the latest among runs. The search and the closest passes are compared with plain models, on generated runs and at the largest size.
 - That a run is stored once despite retries, crashes, and two copies of the server racing.
