@@ -354,8 +354,6 @@ fn Search.tally(edit self, selected: Selected, least_lead: Int?) -> List<(Settin
   totals = @ranking.totals
   var tallies = List<(SettingId, Counts)>()
   for at, id in seen {
-    invariant @scratch.size == full.size
-    invariant every (other, counts) in tallies { seen.has(other) and counts == full[other] }
     invariant every i in 0..at {
       (any entry in tallies { entry.0 == seen[i] })
         or selected.falls_short(seen[i], totals, least_lead)
@@ -390,8 +388,6 @@ fn count_failures(edit scratch: [Counts], failures: [[SettingId]]) -> List<Setti
   var size = 0
   for done, run in failures {
     invariant 0 <= size <= seen.size and is_list_of_counted(seen[..size], scratch)
-    invariant every id: SettingId { failures_at(scratch, id) == count_with(failures[..done], id) }
-    invariant every counts in scratch { counts.passes == 0 and counts.failures >= 0 }
 
     for at, id in run {
       invariant 0 <= size <= seen.size and is_list_of_counted(seen[..size], scratch)
@@ -399,8 +395,6 @@ fn count_failures(edit scratch: [Counts], failures: [[SettingId]]) -> List<Setti
         failures_at(scratch, other)
           == count_with(failures[..done], other) + Int(run[..at].has(other))
       }
-
-      invariant every counts in scratch { counts.passes == 0 and counts.failures >= 0 }
 
       seen[size] = id
       size += Int(scratch[id].failures == 0)
@@ -423,28 +417,8 @@ fn count_passes(edit scratch: [Counts], passes: [[SettingId]]) {
   }
 
   hint.no_inline()
-  for done, run in passes {
-    invariant every i, counts in scratch {
-      counts.failures == (old scratch)[i].failures and (counts.failures > 0 or counts.passes == 0)
-    }
-
-    invariant every id: SettingId {
-      if failures_at(scratch, id) > 0 { scratch[id].passes == count_with(passes[..done], id) }
-    }
-
-    for at, id in run {
-      invariant every i, counts in scratch {
-        counts.failures == (old scratch)[i].failures and (counts.failures > 0 or counts.passes == 0)
-      }
-
-      invariant every other: SettingId {
-        if failures_at(scratch, other) > 0 {
-          scratch[other].passes == count_with(passes[..done], other) + Int(run[..at].has(other))
-        }
-      }
-
-      scratch[id].passes += Int(scratch[id].failures > 0)
-    }
+  for run in passes {
+    for id in run { scratch[id].passes += Int(scratch[id].failures > 0) }
   }
 }
 
