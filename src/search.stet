@@ -7,7 +7,6 @@
 // their settings. `stet doc src/search.stet --code` prints the code without it.
 part proofs/search
 
-import hint
 import ./ranking { Candidate, Counts, Limit, Ranking, SettingId }
 import ./runs {
   Name, Outcome, Run, Settings, Value, has_no_simpler_form, is_same, is_within, selected_count,
@@ -381,8 +380,6 @@ fn count_failures(edit scratch: [Counts], failures: [[SettingId]]) -> List<Setti
   claim every id: SettingId { failures_at(scratch, id) == count_with(failures, id) }
   claim every counts in scratch { counts.passes == 0 and counts.failures >= 0 }
 
-  hint.no_inline()
-
   // Each id is written past the end of those that were seen, and stays there if it's new.
   var seen = List.filled(min(failures.sum(run => run.size), scratch.size + 1), SettingId(0))
   var size = 0
@@ -416,7 +413,6 @@ fn count_passes(edit scratch: [Counts], passes: [[SettingId]]) {
     if failures_at(scratch, id) > 0 { scratch[id].passes == count_with(passes, id) }
   }
 
-  hint.no_inline()
   for run in passes {
     for id in run { scratch[id].passes += Int(scratch[id].failures > 0) }
   }
