@@ -128,7 +128,7 @@ An earlier version let any maintainer get a token for another, and those tokens 
 ## Limits
 A run has up to 64 settings. A name is up to 64 letters, digits, `.`, `-` or `_`, and a value is a string of 1 to 128 bytes. A test's name and a key are up to 200 bytes, and a body is up to 64 KiB. No stored text may contain U+0000. A machine may call its two routes 200,000 times a day on each copy.
 
-A test can have any number of runs, and up to 20,000 are compared at once, not counting those that the filters drop. Beyond that the reply is a 422 that names the smallest `from` that fits. With every limit reached, a comparison took 3 to 15 seconds, or up to 26 if the values were all control characters, and about 0.6 GB. Ten causes took 25 seconds among random runs, and up to 90 among runs that were made to be hard. A request is stopped after 2 minutes. Each that's under way needs its own memory, and gets 503 or 507 if there isn't enough.
+A test can have any number of runs, and up to 20,000 are compared at once, not counting those that the filters drop. Beyond that the reply is a 422 that names the smallest `from` that fits. With every limit reached, a comparison took 3 to 15 seconds, or up to 26 if the values were all control characters, and about 0.6 GB. Ten causes took about 25 seconds among random runs, and 28 to 108 among runs that were made to be hard, with values of control characters. A request is stopped after 2 minutes. Each that's under way needs its own memory, and gets 503 or 507 if there isn't enough.
 
 ## What's proved, and what's tested
 The proofs are about what's worked out from runs and machines once they've been loaded, and about the checks on who manages accounts. They cover any input, but only the requests that get an answer.
