@@ -4,7 +4,7 @@
 None.
 
 ## What must always hold
-1. Every count that I'm shown equals the number of distinct runs that I can list for it. Every link that I'm given works, and each count's link lists exactly the runs counted, even if more runs arrive before I look.
+1. Every count that I'm shown equals the number of distinct runs that I can list for it. Every link that I'm given works, and each count's link lists exactly the runs counted, even if more runs arrive, or machines are retired or brought back, before I look.
 2. A result that a machine sends twice is one run, and a run that's been accepted is never changed or lost.
 3. A setting that a run didn't record never counts as a match.
 4. I'm never shown a combination when a simpler one within it selects exactly the same runs.
@@ -15,6 +15,7 @@ None.
 9. No maintainer but the admin can get a token for any maintainer's account but their own. So once I revoke theirs, no token that they obtained from the service can read results or manage accounts.
 10. In `/causes`, every kept run is counted exactly once: under one cause, or as unexplained.
 11. A run that I've filtered out has no effect on any count, ranking or closest pass.
+12. Asking with `without_retired=true` gives the counts, rankings, causes and closest passes that I'd get by naming every retired machine myself.
 
 ## Other rules
 - A combination is only reported if it selects a larger share of the failures than of the passes. So a test with no passes, or no failures, has no explanations.
@@ -27,21 +28,26 @@ None.
 - A machine is taken to be able to run any test, with any mix of the values that it lists. A setting that it doesn't list can neither match an explanation nor rule one out.
 - A machine's daily limit counts its calls to `POST /runs` and `PUT /capabilities` in any 24 hours. Past it they get 429, and a restart clears the count.
 - If a range of runs has a gap in its numbers, as after an edit to the database by hand, asking for its explanations, closest passes or causes gets 500, whatever the filters. A range that also has too many runs gets the 422 first.
-- A filter with an empty value, such as `machine=`, is malformed. A machine that's named twice in `without_machine` counts twice toward the 200, and two combinations that are alike count as two of the ten.
-- Filters don't change a reply's `from` and `through`, so `through` may be the number of a run that was dropped.
-- A link keeps the G of each combination that was asked for. A cause that's set aside takes the lowest G that's free.
-- A first explanation with fewer than `min_failures` failures ends the causes, even if a lower one has enough.
+- `without_retired=true` drops the runs of any number of retired machines, and they don't count toward the 200 of `without_machine`.
+- Its links also carry `retired_as_of`, so they keep to the machines that were retired when I asked. A request without that goes by who is retired now, and so does each page of its runs.
+- `retired_as_of` is a whole number from 0, or it gets 400. One that's past the latest change means now, and it has no effect without `without_retired=true`.
 - The routes that replace or revoke a token give a machine 403 whichever account it names. They give any maintainer 404 for an unknown account.
 
 ### Settled by the owner
 - "Best separate" means the share of the failures that a combination selects, less the share of the passes. It makes no allowance for chance, so read the counts when there are few runs.
 - A combination that only narrows a better one is still reported, unless a simpler one within it selects exactly the same runs.
 - A maintainer registers each machine, and hands the volunteer its token.
+- A machine is retired while it has no token. Replacing a token doesn't retire it, and giving a retired one a new token brings it back.
 - Every accepted run counts, even after its machine is retired, unless a request's range or filters leave it out.
+- A filter with an empty value, such as `machine=`, is malformed. A machine that's named twice in `without_machine` counts twice toward the 200, and two combinations that are alike count as two of the ten.
+- Filters don't change a reply's `from` and `through`, so `through` may be the number of a run that was dropped.
+- A link keeps the G of each combination that was asked for. A cause that's set aside takes the lowest G that's free.
+- A first explanation with fewer than `min_failures` failures ends the causes, even if a lower one has enough.
 - These are accepted as they are:
   - The 500 for a gap in the run numbers.
   - A daily limit that's per copy, covers only a machine's two routes and is cleared by a restart.
   - A run's number telling its machine how many runs the test has.
   - Each analysis under way needing its own memory, so that some get 503 or 507 when that runs short.
   - `/healthz` not trying the database.
+  - The times that README.md gives for the hardest causes.
   - What README.md lists as only tested, with races tried in only some orders.
