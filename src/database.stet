@@ -48,5 +48,30 @@ pub Migrations is db.Schema {
       "add_capabilities",
       "alter table account add column capabilities jsonb not null default jsonb_build_object()",
     ),
+
+    // A row for each time that a machine is retired or brought back, so that a link can keep to
+    // those that were retired when it was made. A trigger also sees what an older copy does. Its
+    // lock is held until the commit, so changes are committed in the order of their numbers.
+    db.step(
+      "create_retirement_change",
+      """
+        create table retirement_change (
+          number bigint primary key,
+          machine_id bigint not null references account,
+          was_retired boolean not null);
+        create index retirement_change_by_machine on retirement_change (machine_id, number);
+        create function record_retirement_change() returns trigger language plpgsql as $$
+          begin
+            perform pg_advisory_xact_lock(hashtextextended('retirement_change', 0));
+            insert into retirement_change (number, machine_id, was_retired)
+            select coalesce(max(number), 0) + 1, old.id, old.token_hash is null
+            from retirement_change;
+            return null;
+          end $$;
+        create trigger record_retirement_change after update of token_hash on account for each row
+          when (old.role = 'machine' and (old.token_hash is null) <> (new.token_hash is null))
+          execute function record_retirement_change()
+        """,
+    ),
   ]
 }

@@ -369,6 +369,46 @@ test "a retired machine is refused, and its runs stay" {
   })
 }
 
+fn retire(id: Int) {
+  expect admin().delete("/accounts/{id}/token").status() == 204
+}
+
+fn give_token(id: Int) {
+  expect admin().post("/accounts/{id}/token", `{}`).status() == 201
+}
+
+// Each is like "2 retired" or "2 back", in the order of their numbers.
+fn retirement_changes() -> List<Text> {
+  rows = test_db.rows("""
+    select number, machine_id || case when was_retired then ' back' else ' retired' end
+    from retirement_change order by number
+    """)
+  for at, row in rows { expect row[0] == "{at + 1}" }
+  rows.map(row => row[1] else panic("it can't be null"))
+}
+
+test "a change is recorded just when a machine is retired or brought back" {
+  with_server(() => {
+    _ = (register("pi"), register("mac"), register("ann", :maintainer))
+    give_token(2)
+    retire(4)
+    give_token(4)
+    expect retirement_changes() == []
+
+    for id in [3, 3, 2] { retire(id) }
+    for id in [3, 3] { give_token(id) }
+    expect retirement_changes() == ["3 retired", "2 retired", "3 back"]
+  })
+}
+
+test "machines that are retired at once get a number each" {
+  with_server(() => {
+    for name in ["pi", "mac", "rig"] { _ = register(name) }
+    _ = simulate(only: [], () => tasks.map_index(3, i => retire(i + 2)))
+    expect retirement_changes().sorted() == ["2 retired", "3 retired", "4 retired"]
+  })
+}
+
 test "a machine replaces its own capabilities, and no other's" {
   with_server(() => {
     (rig, _) = (register("rig"), register("pi"))
