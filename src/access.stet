@@ -176,6 +176,18 @@ pub fn account_to_change(
 
 pub fn own_account(machine: Machine) -> sql.Writable<Accounts> { Accounts.writable(machine.owner) }
 
+pub type RetirementChanges {}
+
+RetirementChanges is tables.OfMember {
+  name = "retirement_change"
+  member_column = "machine_id"
+}
+
+// Only the database's own trigger writes these.
+pub fn retirement_changes(maintainer: Maintainer) -> sql.Rows<RetirementChanges> {
+  RetirementChanges.whole().for_staff(maintainer).read_only()
+}
+
 pub type Tests {}
 
 Tests is tables.Shared {

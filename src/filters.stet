@@ -17,9 +17,14 @@ pub data Filters {
   machine: Int? = none,
   without_machines: List<Int> = [],
   without: Map<Group, Settings> = Map(),  // It's dropped if any of these selects it.
+
+  // It's dropped if its machine was retired once this many retirement changes had been made.
+  without_retired_as_of: Int? = none,
 }
 
-pub fn Filters.is_empty(self) -> Bool { @named_machines().is_empty() and @without.is_empty() }
+pub fn Filters.is_empty(self) -> Bool {
+  @named_machines().is_empty() and @without.is_empty() and @without_retired_as_of is none
+}
 
 pub fn Filters.named_machines(self) -> List<Int> {
   if @machine is some(id) { @without_machines + [id] } else { @without_machines }
@@ -39,6 +44,10 @@ pub fn Filters.params(self) -> List<Text> {
   var params = List<Text>()
   if @machine is some(id) { params.push("machine={id}") }
   for id in @without_machines { params.push("without_machine={id}") }
+  if @without_retired_as_of is some(change) {
+    params += ["without_retired=true", "retired_as_of={change}"]
+  }
+
   for group, combination in @without {
     params += spell_pairs(combination).map(pair => "without={group}:{pair}")
   }
@@ -49,17 +58,29 @@ pub fn Filters.params(self) -> List<Text> {
 type DroppedMachines = List<Int>
   where it.size <= max_dropped_machines, "may be given up to 200 times"
 
+// A Bool would also take other spellings, such as "yes".
+type TrueOrFalse = Text where it == "true" or it == "false", "must be true or false"
+
+type ChangeNumber = Int where it >= 0
+
 pub data WantedFilters {
   machine: Int? = none,
   without_machine: DroppedMachines = [],
   without: List<Text> = [],
+  without_retired: TrueOrFalse = "false",
+  retired_as_of: ChangeNumber = Int.max_value(),  // Any that's past the latest change means now.
 }
 
 // An empty `machine=` is refused, and isn't taken to mean every machine.
 pub WantedFilters is http.Query { null_is_none = false }
 
 pub fn WantedFilters.read(self) -> Filters {
-  Filters { machine: @machine, without_machines: @without_machine, without: read_groups(@without) }
+  Filters {
+    machine: @machine,
+    without_machines: @without_machine,
+    without: read_groups(@without),
+    without_retired_as_of: if @without_retired == "true" { @retired_as_of } else { none },
+  }
 }
 
 // Reads values such as "1:compression=zstd".

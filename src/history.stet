@@ -31,7 +31,32 @@ pub fn find_window(maintainer: Maintainer, wanted: WantedRuns, take filters: Fil
     error.found(db.one<Test>("select * from {access.tests(maintainer)} where name = {wanted.test}"))
   check_machines(maintainer, filters.named_machines())
   through = min(wanted.through else test.run_count, test.run_count)
+  if filters.without_retired_as_of is some(change) {
+    filters.without_retired_as_of = min(change, latest_retirement_change(maintainer))
+  }
+
   Window { test_id: test.id, test: test.name, from: wanted.from, through, filters }
+}
+
+// This is 0 before the first.
+fn latest_retirement_change(maintainer: Maintainer) -> Int {
+  changes = access.retirement_changes(maintainer)
+  row.required(db.one<Int>("select coalesce(max(number), 0) from {changes}"))
+}
+
+data Retired is Row { id: Int }
+
+// The machines that were retired just after a change. A machine's next change says how it stood
+// until then, and if it has none it still stands that way.
+fn retired_as_of(maintainer: Maintainer, change: Int) -> sql.Rows<Retired> {
+  """
+    select id from {access.accounts(maintainer)}
+    where role = {Role.machine} and coalesce(
+      (select later.was_retired from {access.retirement_changes(maintainer)} later
+        where later.machine_id = account.id and later.number > {change}
+        order by later.number limit 1),
+      token_hash is null)
+    """
 }
 
 // A retired machine is still a machine.
@@ -55,6 +80,11 @@ fn kept_rows(maintainer: Maintainer, window: Window) -> sql.Rows<access.Runs> {
   if filters.machine is some(id) { rows = rows.where("machine_id = {id}") }
   if not filters.without_machines.is_empty() {
     rows = rows.where("machine_id <> all({filters.without_machines})")
+  }
+
+  if filters.without_retired_as_of is some(change) {
+    retired = retired_as_of(maintainer, change)
+    rows = rows.where("machine_id not in (select retired.id from {retired} retired)")
   }
 
   if not filters.without.is_empty() {

@@ -871,7 +871,9 @@ test "nothing is counted over a range that a late run could still join" {
         expect admin().get("{path}&{range}&machine=2").status() == 200
       }
 
-      for filter in ["machine=2", "without_machine=2", "without=1:cpu=arm"] {
+      for filter in [
+        "machine=2", "without_machine=2", "without=1:cpu=arm", "without_retired=true",
+      ] {
         expect admin().get("{path}&{filter}").status() == 500
       }
     }
@@ -1078,6 +1080,19 @@ test "a filter has to be well formed, within its limits, and about a machine" {
       ("without=1:cpu=arm&without=10:cpu=x86", 200),
       ("without=1:a=1&without=2:a=1&without=1:b=1&without=1:c=1", 200),
       ("without=1:a=1&without=2:a=1&without=1:b=1&without=1:c=1&without=1:d=1", 400),
+      ("without_retired=yes", 400),
+      ("without_retired=1", 400),
+      ("without_retired=0", 400),
+      ("without_retired=on", 400),
+      ("without_retired=TRUE", 400),
+      ("without_retired=", 400),
+      ("without_retired", 400),
+      ("without_retired=true&without_retired=true", 400),
+      ("without_retired=false&without_retired=false", 400),
+      ("without_retired=true&" + "without_machine=2&".repeat(200), 200),
+      ("without_retired=true&retired_as_of=", 400),
+      ("without_retired=true&retired_as_of=-1", 400),
+      ("without_retired=true&retired_as_of=0", 200),
       ("without_machine=999&without=1", 400),
       ("without_machine=999", 404),
       ("without_machine=2&without_machine=3", 404),
@@ -1274,6 +1289,138 @@ fn expect_each_run_to_be_counted_once(found: Causes) {
   }
 
   expect failures.sorted() == counted(found.failures) and passes.sorted() == counted(found.passes)
+}
+
+// ## Retired machines
+
+const in_service: Str = "test=t&without_retired=true"
+
+test "a machine's runs are left out just while it has no token" {
+  with_server(() => {
+    _ = submit_mixed_causes()
+    give_token(2)
+    report = report_at("/explanations?{in_service}")
+    expect counted(report.failures).size == 7 and counted(report.passes).size == 5
+    first = report.explanations[0]
+    expect (first.settings, first.separation, counted(first.failures))
+      == (settings_of("cpu=arm"), 3.0 / 7.0, [2, 5, 6])
+
+    retire(3)
+    expect listed("/runs?{in_service}") == [1, 3, 7, 8, 9, 10, 11, 12]
+    retire(2)
+    expect listed("/runs?{in_service}") == [12]
+    give_token(3)
+    expect listed("/runs?{in_service}") == [2, 4, 5, 6, 12]
+  })
+}
+
+test "a report, the causes and the closest passes leave out a retired machine" {
+  with_server(() => {
+    _ = submit_mixed_causes()
+    retire(3)
+    report = report_at("/explanations?{in_service}")
+    expect counted(report.failures) == [1, 3, 12] and counted(report.passes) == [7, 8, 9, 10, 11]
+    expect report.explanations.map(it => (it.settings, it.separation)) == [
+      (settings_of("block_size=1024 compression=zstd"), 7.0 / 15.0),
+      (settings_of("compression=zstd"), 4.0 / 15.0),
+      (settings_of("block_size=4096 compression=none"), 2.0 / 15.0),
+      (settings_of("block_size=1024"), 1.0 / 15.0),
+    ]
+
+    first = report.explanations[0]
+    expect counted(first.failures) == [1, 3] and counted(first.passes) == [11]
+
+    found = causes_at("/causes?{in_service}&min_failures=1")
+    expect outline(found) == [
+      (settings_of("block_size=1024 compression=zstd"), 7.0 / 15.0, [1, 3], [11]),
+      (settings_of("block_size=4096 compression=none"), 3.0 / 4.0, [12], [9]),
+    ]
+    expect found.causes.map(it => top_of(it.top_machine)) == [(2, "a", [1, 3]), (4, "c", [12])]
+    expect unexplained(found) == ([], [7, 8, 10])
+
+    expect closest_at("/closest-passes?{in_service}")
+      == [(11, 3), (8, 12), (7, 12), (10, 3), (9, 12)]
+    expect closest_at("/closest-passes?{in_service}&setting=cpu=arm") == []
+  })
+}
+
+test "a retired machine still counts, unless it's asked to be left out" {
+  with_server(() => {
+    _ = submit_mixed_causes()
+    before = filtered_routes.map(path => admin().get("{path}?test=t").body)
+    retire(3)
+    for unused in ["", "&without_retired=false", "&retired_as_of=1"] {
+      expect filtered_routes.map(path => admin().get("{path}?test=t{unused}").body) == before
+      report = report_at("/explanations?test=t{unused}")
+      expect (report.failures.count, report.explanations[0].settings) == (7, settings_of("cpu=arm"))
+    }
+  })
+}
+
+test "retired machines are left out along with what the range and the other filters drop" {
+  with_server(() => {
+    machines = submit_mixed_causes()
+    retire(3)
+    expect listed("/runs?{in_service}&without_machine=4") == [1, 3, 7, 8, 9, 10, 11]
+    expect listed("/runs?{in_service}&without=1:compression=zstd") == [7, 9, 10, 12]
+    expect listed("/runs?{in_service}&from=2&through=8") == [3, 7, 8]
+    expect listed("/runs?{in_service}&machine=3") == []
+    for path in filtered_routes {
+      expect admin().get("{path}?{in_service}&machine=3").status() == 200
+      expect admin().get("{path}?test=unknown&without_retired=true").status() == 404
+      expect machines["c"].get("{path}?{in_service}").status() == 403
+    }
+  })
+}
+
+test "every link gives what it gave before, after machines are retired and brought back" {
+  set_time_limit(120s)
+  with_server(() => {
+    _ = submit_mixed_causes()
+    var before = Map<Text, Text>()
+    for (change, id) in [("retire", 3), ("retire", 4), ("give", 3), ("retire", 3), ("give", 4)] {
+      for asked in [
+        "/explanations?{in_service}&limit=1",
+        "/causes?{in_service}&min_failures=2&retired_as_of=99",
+      ] {
+        links = links_in(admin().get(asked).body)
+        expect links.size >= 6
+        for link in links {
+          reply = admin().get(link)
+          expect reply.status() == 200
+          expect before.get_or_insert(link, reply.body) == reply.body
+        }
+      }
+
+      if change == "retire" { retire(id) } else { give_token(id) }
+    }
+
+    for link, body in before { expect admin().get(link).body == body }
+  })
+}
+
+test "a machine that an earlier version retired is left out, until it's brought back" {
+  test_db.run(
+    main,
+    database.Migrations.steps[..6],
+    inserts: [
+      """
+        insert into account (name, role, token_hash)
+        values ('pi', 'machine', null), ('mac', 'machine', sha256('issued for mac'))
+        """,
+      "insert into test (name, run_count) values ('t', 2)",
+      """
+        insert into run (test_id, number, machine_id, key, outcome, settings)
+        select 1, id - 1, id, name, 'fail', jsonb_build_object() from account where id > 1
+        """,
+    ],
+    () => {
+      report = report_at("/explanations?{in_service}")
+      give_token(2)
+      expect counted(report.failures) == [2]
+      expect listed("/runs?{in_service}") == [1, 2]
+    },
+  )
 }
 
 // ## A plain model of filters and causes

@@ -14,7 +14,8 @@ pub data WantedRuns is http.Query {
 }
 
 // The runs in a range of a test's that pass some filters. The range ends at a run that's been
-// committed, so what a window holds never changes.
+// committed, and retired machines are those as of a change that has, so what a window holds never
+// changes.
 pub data Window { test_id: Int, test: Text, from: Int, through: Int, filters: Filters }
 
 // How many runs it would hold without its filters.
