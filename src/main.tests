@@ -1399,6 +1399,26 @@ test "every link gives what it gave before, after machines are retired and broug
   })
 }
 
+test "a report that's made while machines are retired and brought back agrees with its lists" {
+  with_server(() => {
+    submit_all(["fail cpu=arm"])
+    for name in ["pi", "mac"] {
+      expect submit(register(name), "a", "fail cpu=arm").status() == 201
+    }
+
+    retire(4)
+    replies = simulate(only: [], () => tasks.map_index(3, i => match i {
+      0 => admin().delete("/accounts/3/token")
+      1 => admin().post("/accounts/4/token", `{}`)
+      else => admin().get("{explanations}&without_retired=true")
+    }))
+
+    expect replies.map(reply => reply.status()) == [204, 201, 200]
+    expect counted(json.decode<Report>(replies[2].body).failures).has(1)
+    expect listed("/runs?test=generic/475&without_retired=true") == [1, 3]
+  })
+}
+
 test "a machine that an earlier version retired is left out, until it's brought back" {
   test_db.run(
     main,
@@ -1436,7 +1456,7 @@ fn numbers_of(runs: [Run], outcome: Outcome) -> List<Int> {
 }
 
 // Draws a range and some filters. Returns their query string, and the runs that they keep.
-fn draw_filters(runs: [Run], seed: u64) -> (Text, List<Run>) {
+fn draw_filters(runs: [Run], retired: Set<Int>, seed: u64) -> (Text, List<Run>) {
   var rng = random.new(seed)
   (from, through) = (1 + rng.below(3), max(runs.size - rng.below(3), 1))
   var query = "test=generic/475&from={from}&through={through}"
@@ -1462,10 +1482,30 @@ fn draw_filters(runs: [Run], seed: u64) -> (Text, List<Run>) {
     kept.retain(run => not selects(settings_of(pairs.join(" ")), run))
   }
 
+  if rng.below(3) == 0 {
+    query += "&without_retired=true"
+    kept.retain(run => not retired.has(run.machine_id))
+  }
+
   (query, kept)
 }
 
-// Submits generated runs, and gives the scene a query and the runs that it keeps.
+// Revokes or replaces some tokens of the machines 2 to 4, and keeps track of which have none.
+fn change_tokens(edit retired: Set<Int>, edit rng: random.Rng) {
+  for _ in 0..rng.below(6) {
+    id = 2 + rng.below(3)
+    if rng.below(2) == 0 {
+      retire(id)
+      retired.add(id)
+    } else {
+      give_token(id)
+      _ = retired.swap_remove(id)
+    }
+  }
+}
+
+// Submits generated runs, retires some machines, and gives the scene a query and the runs that it
+// keeps.
 fn with_filtered_runs(seed: u64, scene: fn(Str, [Run])) {
   runs = random_runs(seed).first_items(24)
   if runs.is_empty() { return }
@@ -1476,7 +1516,9 @@ fn with_filtered_runs(seed: u64, scene: fn(Str, [Run])) {
       expect submit(machines[run.machine_id], "{run.number}", line).status() == 201
     }
 
-    (query, kept) = draw_filters(runs, seed)
+    var retired = Set<Int>(), rng = random.new(~seed)
+    change_tokens(edit retired, edit rng)
+    (query, kept) = draw_filters(runs, retired, seed)
     scene(query, kept)
   })
 }
@@ -1538,6 +1580,38 @@ test "each cause is the first explanation of what's left, and no run is counted 
     expect unexplained(found) == (numbers_of(left, :fail), numbers_of(left, :pass))
     if room > 0 and search.best_combinations(left, 1).first() is some(next) {
       expect numbers_of(left.filter(run => selects(next, run)), :fail).size < min_failures
+    }
+  })
+}
+
+// A reply's body, with each link replaced by the runs that it lists, if it lists runs.
+fn with_links_followed(body: Str) -> List<Text> {
+  body.split('"').map(it => {
+    if it.starts_with("/runs?") {
+      "{listed(it)}"
+    } else if it.starts_with("/") {
+      ""
+    } else {
+      Text(it)
+    }
+  })
+}
+
+test "leaving out retired machines is the same as naming them, whatever happens later" (seed: u64) {
+  set_time_limit(120s)
+  with_server(() => {
+    _ = submit_mixed_causes()
+    var retired = Set<Int>(), rng = random.new(seed)
+    change_tokens(edit retired, edit rng)
+    named = retired.map(id => "&without_machine={id}").join("")
+    replies = [
+      "/runs?", "/explanations?limit=2&", "/closest-passes?", "/causes?min_failures=2&",
+    ].map(path => (admin().get("{path}{in_service}"), admin().get("{path}test=t{named}")))
+
+    change_tokens(edit retired, edit rng)
+    for (in_one_go, by_name) in replies {
+      expect in_one_go.status() == 200
+      expect with_links_followed(in_one_go.body) == with_links_followed(by_name.body)
     }
   })
 }
