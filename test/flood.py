@@ -26,6 +26,7 @@ with running() as service:
         (f"without_machine={a}", 32),
         (f"machine={c}", 32),
         ("without=1:hundred=none", 33),
+        ("without_retired=true", 33),
     ]:
         for route in ["/explanations", "/closest-passes", "/causes"]:
             for start in [1, earliest - 1]:
@@ -39,3 +40,9 @@ with running() as service:
 
     # This drops the last 33 runs.
     assert counted("/explanations?test=flood&without=1:hundred=200") == 19_999
+
+    assert service.call("DELETE", f"/accounts/{c}/token")[0] == 204
+    status, refusal = service.call("GET", "/explanations?test=flood")
+    assert status == 422 and "from=33." in refusal["error"], (status, refusal)
+    assert counted("/explanations?test=flood&without_retired=true") == 31
+    assert counted("/causes?test=flood&without_retired=true") == 31

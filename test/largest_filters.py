@@ -21,7 +21,7 @@ with running() as service:
 
     # The last of nine combinations selects the flood, which leaves room for one cause.
     query = "&".join(
-        [f"test={quote(TEST)}", "machine=2"]
+        [f"test={quote(TEST)}", "machine=2", "without_retired=true"]
         + [f"without_machine={id}" for id in MACHINES]
         + [f"without={g}:{name}={quote(value_of(g, FILLER))}" for g in range(2, 11) for name in NAMES[:3]]
     )
