@@ -87,7 +87,12 @@ All three of these failures come from machine 3, so suspect the machine. Look at
     curl "$api/runs?test=t&machine=3" -H "$maintainer"
     curl "$api/explanations?test=t&without_machine=3" -H "$maintainer"
 
-Filters store nothing, so pass them with each request. Retiring the machine stops new runs, but its old ones still count.
+If it's broken, retire it by revoking its token. That stops new runs, but its old ones still count, unless you ask to leave out every retired machine:
+
+    curl -X DELETE $api/accounts/3/token -H "$maintainer"
+    curl "$api/explanations?test=t&without_retired=true" -H "$maintainer"
+
+Filters store nothing, so pass them with each request. Giving the machine a new token brings it back. A reply's links keep to the machines that were retired when you asked, so they go on listing the runs that were counted.
 
 ## Routes
 | A machine calls | To |
@@ -111,6 +116,7 @@ Filters store nothing, so pass them with each request. Retiring the machine stop
 - Those routes also take these filters, and answer as if only the runs that pass them all existed. Their links to each other carry the range and the filters.
   - `machine=ID`, given once, keeps only that machine's runs.
   - `without_machine=ID`, given up to 200 times, drops those machines' runs.
+  - `without_retired=true`, given once, drops the runs of every machine that has no token. `false` is the same as leaving it out. Links add `retired_as_of`, which is how many times a machine had been retired or brought back by then. Take it off a link to go by the machines that are retired now.
   - `without=G:name=value` drops the runs that a combination selects. G is 1 to 10, and the one to three settings with the same G form one combination. A run that didn't record one of them stays.
   - A malformed filter gets 400, and an ID that isn't a machine's gets 404. A retired machine can be named.
 - Explanations and closest passes take a `limit` of up to 100, which is 10 by default. Tests, runs and accounts come in pages, so pass a page's `next` as `after`.
@@ -164,11 +170,12 @@ Proved of access:
 
 Checked on every call, which fails if the check does: the range has a run for every number in it. Without filters that's checked of the loaded runs, and with them the database counts the range first. So no later run can join a range that's been counted.
 
-Kept by the database: a machine's key names one run of a test, and no run is changed or deleted.
+Kept by the database: a machine's key names one run of a test, no run is changed or deleted, and each time that a machine is retired or brought back is recorded.
 
 Only tested:
 - That the routes load the right runs, pass on what was asked for and send what was worked out, and that a count's link lists the runs that were counted.
 - Reading the filters, dropping just the runs that they name, and carrying them in links. Filtered reports and their links are compared with a plain model, on generated runs and filters.
+- That `without_retired` gives what naming every retired machine does, and that its links keep their answers when machines are retired or brought back. Those are tried on generated histories, with two copies racing, and with 20,000 retired machines.
 - That each cause is the first explanation of what's left, with that explanation's `separation`, and that the causes don't stop early. They're compared with plain models too, on generated runs and at the largest size.
 - That a top machine has the right name.
 - Finding the registered machines and joining their batches, against trying every run on 36 machines, and with 5,000 on the built program.
