@@ -137,10 +137,10 @@ A run has up to 64 settings. A name is up to 64 letters, digits, `.`, `-` or `_`
 A test can have any number of runs, and up to 20,000 are compared at once, not counting those that the filters drop. Beyond that the reply is a 422 that names the smallest `from` that fits. With every limit reached, a comparison took 3 to 15 seconds, or up to 26 if the values were all control characters, and about 0.6 GB. Ten causes took about 25 seconds among random runs, and 28 to 108 among runs that were made to be hard, with values of control characters. A request is stopped after 2 minutes. Each that's under way needs its own memory, and gets 503 or 507 if there isn't enough.
 
 ## What's proved, and what's tested
-The proofs are about what's worked out from runs and machines once they've been loaded, and about the checks on who manages accounts. They cover any input, but only the requests that get an answer.
+The proofs are about what's worked out from runs and machines once they've been loaded from the database, and about the checks on who manages accounts. Loading the right runs for your range and filters is only tested, and so is every link. The proofs cover any input, but don't promise an answer, since a request can still run out of time or memory.
 
 Proved of a report:
-- Each count is the number of the loaded runs that have that outcome and every one of those settings. A setting that a run didn't record never matches there.
+- The totals count all the loaded failures and passes, and an explanation's counts are of those that have every one of its settings. A setting that a run didn't record never matches in a count.
 - Each explanation has one to three settings, and selects a larger share of the failures than of the passes. Its `separation` is worked out from the counts that are shown. None is shown twice.
 - No explanation has a simpler combination within it that selects the same runs.
 - `top_machine`'s count is the number of the explanation's failures that have that machine's ID. No machine has more, and none with a lower ID has as many.
@@ -150,25 +150,27 @@ Proved of a report:
 Proved of causes:
 - A cause's counts and top machine are those of the loaded runs that no earlier cause selects. The unexplained counts are of the runs that no cause selects.
 - Those counts add up to the totals, so each loaded run is counted once.
-- Each cause has at least `min_failures` failures, and no cause takes the combinations that are set aside past ten.
+- Each cause has at least `min_failures` failures. There are at most ten causes, less one for each combination in your `without`.
 
 Proved of the closest passes:
 - Each is a loaded pass, with that run's number and settings. No two have the same settings.
-- Its `closest_failure` is a failure that the combination selects, and no other such failure shares more settings with it.
+- Its `closest_failure` is a failure that your `setting` selects, and no other such failure shares more settings with it.
 - Its `differences` are exactly the settings that those two runs have different values for, or that only one of them recorded.
-- `mean_shared` is its average over the selected failures, and the highest comes first. A pass's settings are only left out if no failure is selected, or if there are `limit` others that are at least as close.
+- `mean_shared` is how many settings it shares with a selected failure, on average. The highest comes first.
+- A pass is only left out if one with the same settings is shown, if `limit` others are at least as close, or if no failure is selected.
 
 Proved of experiments:
-- Of each batch of machines that's loaded, exactly those that can try a run to tell the two explanations apart are listed, once each.
+- Machines are loaded in batches. Of each batch, exactly those that can try a run to tell the two explanations apart are listed, once each.
 - A suggested run is one that the machine can try, matches one explanation and records a different value for a setting of the other. If `only_first` or `only_second` is null, there's no such run.
 
 Proved of access:
 - Looking up a stored token never gives the admin.
-- Nobody is given permission to change the admin's token.
-- Only the admin is given permission to register a maintainer, and any maintainer to register a machine.
-- Any other maintainer is only given permission to change their own token, or that of an account whose role was read as `machine`.
+- The check on registering lets any maintainer register a machine, and only the admin register a maintainer.
+- The check on changing a token never lets the admin's be changed. It lets a maintainer other than the admin change only their own, or a machine's.
 
-Checked on every call, which fails if the check does: the range has a run for every number in it. Without filters that's checked of the loaded runs, and with them the database counts the range first. So no later run can join a range that's been counted.
+That the routes obey those two checks is only tested. So is keeping results from machines and strangers, and that a revoked token stops working.
+
+Checked on every call to `/explanations`, `/closest-passes` and `/causes`: the range has a run for every number in it, or the call gets 500. So no later run can join a range that's been counted. `/runs` doesn't check, and lists the runs that are there.
 
 Kept by the database: a machine's key names one run of a test, no run is changed or deleted, and each time that a machine is retired or brought back is recorded.
 
