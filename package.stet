@@ -8,3 +8,6 @@ limits src/main.stet
   // One file says which rows a statement can reach. Plain SQL can reach any (stet doc POSTGRES).
   only src/access may use server/tables
   nobody may use db.unchecked
+
+  // A maintainer's read is added by src/reads, which refuses what the route doesn't take.
+  nobody may use http.Staff.admit

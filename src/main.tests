@@ -1534,6 +1534,63 @@ test "an unknown parameter is refused after the caller and before the test, and 
   })
 }
 
+const range_and_filters: List<Text> = [
+  "test=t", "from=1", "through=5", "machine=2", "without_machine=3", "without=1:cpu=arm",
+  "without_retired=true", "retired_as_of=0",
+]
+
+// Every route that reads, with a good value for each parameter that README gives it.
+const readings: List<(Text, List<Text>)> = [
+  ("/accounts", ["after=", "limit=1"]),
+  ("/causes", range_and_filters + ["min_failures=1"]),
+  ("/closest-passes", range_and_filters + ["setting=cpu=arm", "limit=1"]),
+  ("/experiments", ["first=cpu=arm", "second=cpu=x86"]),
+  ("/explanations", range_and_filters + ["limit=1"]),
+  ("/runs", range_and_filters + ["setting=cpu=arm", "outcome=fail", "after=", "limit=1"]),
+  ("/tests", ["after=", "limit=1"]),
+]
+
+// A link to each of those routes that has all of its parameters. No route is left out.
+fn links_to_every_read() -> List<Text> {
+  expect served_routes()
+      .filter(route => route.0 == "GET" and route.1 != "/healthz")
+      .map(route => route.1)
+      .sorted()
+    == readings.map(reading => reading.0)
+  readings.map(((path, params)) => "{path}?{params.join("&")}")
+}
+
+test "a read takes its own parameters, and no other route's" {
+  with_server(() => {
+    _ = submit_with_broken_machine()
+    for at, link in links_to_every_read() {
+      expect admin().get(link).status() == 200
+      for param in Set.of(readings.flat_map(reading => reading.1)) {
+        if not readings[at].1.has(param) { expect_to_refuse("{link}&{param}", param.cut('=').0) }
+      }
+    }
+  })
+}
+
+test "a read refuses any other name, wherever it comes" (extra: Text, seed: u64) {
+  set_time_limit(120s)
+  with_server(() => {
+    _ = submit_with_broken_machine()
+    var rng = random.new(seed)
+    for (path, params) in readings {
+      // It's made up, or it has a real one inside it.
+      names = params.map(param => Text(param.cut('=').0))
+      real = names[rng.below(names.size)]
+      name = [extra, real + extra, extra + real][rng.below(3)]
+      if names.has(name) { continue }
+
+      var sent = params + ["{name.percent_encode()}=1"]
+      rng.shuffle(edit sent)
+      expect admin().get("{path}?{sent.join("&")}").status() == 400
+    }
+  })
+}
+
 // ## A plain model of filters and causes
 // It drops runs from a list, and asks the search and `closest_passes` about what's left. Those two
 // have models of their own.
