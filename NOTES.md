@@ -16,6 +16,7 @@ None.
 10. In `/causes`, every kept run is counted exactly once: under one cause, or as unexplained.
 11. A run that I've filtered out has no effect on any count, ranking or closest pass.
 12. Asking with `without_retired=true` gives the counts, rankings, causes and closest passes that I'd get by naming every retired machine myself.
+13. A maintainer's read never gets 200 with a parameter that its route doesn't take, and no link that I'm given has one.
 
 ## Other rules
 - A combination is only reported if it selects a larger share of the failures than of the passes. So a test with no passes, or no failures, has no explanations.
@@ -31,6 +32,7 @@ None.
 - `without_retired=true` drops the runs of any number of retired machines, and they don't count toward the 200 of `without_machine`.
 - Its links also carry `retired_as_of`, so they keep to the machines that were retired when I asked. A request without that goes by who is retired now, and so does each page of its runs.
 - `retired_as_of` is a whole number from 0, or it gets 400. One that's past the latest change means now, and it has no effect without `without_retired=true`.
+- Of several parameters that a route doesn't take, the 400 names the first. It comes ahead of the 400 for one that's missing or malformed.
 - The routes that replace or revoke a token give a machine 403 whichever account it names. They give any maintainer 404 for an unknown account.
 
 ### Settled by the owner

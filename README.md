@@ -120,6 +120,7 @@ Filters store nothing, so pass them with each request. Giving the machine a new 
   - `without=G:name=value` drops the runs that a combination selects. G is 1 to 10, and the one to three settings with the same G form one combination. A run that didn't record one of them stays.
   - A malformed filter gets 400, and an ID that isn't a machine's gets 404. A retired machine can be named.
 - Explanations and closest passes take a `limit` of up to 100, which is 10 by default. Tests, runs and accounts come in pages, so pass a page's `next` as `after`.
+- A maintainer's `GET` with a parameter that its route doesn't take gets 400, and the reply's `field` names it. Names are compared exactly, after percent-decoding, and a stray `&` is harmless. A 401 or 403 comes before this, and a 404 after. `/healthz` and the routes that write ignore the query.
 - `GET /healthz` needs no token. It says that the copy is serving, and doesn't try the database.
 
 ## Accounts and tokens
@@ -177,6 +178,7 @@ Kept by the database: a machine's key names one run of a test, no run is changed
 Only tested:
 - That the routes load the right runs, pass on what was asked for and send what was worked out, and that a count's link lists the runs that were counted.
 - Reading the filters, dropping just the runs that they name, and carrying them in links. Filtered reports and their links are compared with a plain model, on generated runs and filters.
+- That each read takes its own parameters and refuses any other. Every route is tried with the other routes' names, and with generated ones.
 - That `without_retired` gives what naming every retired machine does, and that its links keep their answers when machines are retired or brought back. Those are tried on generated histories, with two copies racing, and with 20,000 retired machines.
 - That each cause is the first explanation of what's left, with that explanation's `separation`, and that the causes don't stop early. They're compared with plain models too, on generated runs and at the largest size.
 - That a top machine has the right name.

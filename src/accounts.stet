@@ -9,11 +9,12 @@ import server/owned
 import server/row
 import server/verbs { Verbs }
 import ./access { Identity, Machine, Maintainer, Manager, Role, admin_id }
+import ./reads
 import ./runs { Capabilities }
 
 pub fn add_routes(edit router: http.Router<Identity>) {
   router.change("POST /accounts", add_account)
-  router.read("GET /accounts", list_accounts)
+  reads.add(edit router, "GET /accounts", list_accounts)
   router.change("POST /accounts/:id/token", replace_token)
   router.change("DELETE /accounts/:id/token", revoke_token)
   router.change("PUT /capabilities", set_capabilities)

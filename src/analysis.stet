@@ -1,7 +1,6 @@
 // The routes by which maintainers look into a failing test.
 import json { Json }
 import server/http
-import server/verbs { Verbs }
 import ./access { Identity, Maintainer }
 import ./causes { Causes }
 import ./closest { ClosePass }
@@ -9,14 +8,15 @@ import ./filters { WantedFilters }
 import ./history
 import ./queries { WantedRuns, WantedSettings }
 import ./ranking { Limit }
+import ./reads
 import ./report { Report }
 
 pub fn add_routes(edit router: http.Router<Identity>) {
   // These hold a whole window of runs in memory, and the hardest take close to the usual 30 s.
   router.with(http.Options { cpu: 20s, memory: 1 << 30, time_limit: 2m }, group => {
-    group.read("GET /explanations", explain)
-    group.read("GET /closest-passes", list_closest)
-    group.read("GET /causes", list_causes)
+    reads.add(edit group, "GET /explanations", explain)
+    reads.add(edit group, "GET /closest-passes", list_closest)
+    reads.add(edit group, "GET /causes", list_causes)
   })
 }
 

@@ -4,13 +4,15 @@ import json { Json }
 import sql { Row }
 import server/db
 import server/http
-import server/verbs { Verbs }
 import ./access { Identity, Maintainer, Role }
 import ./queries { read_combination }
+import ./reads
 import ./runs { Capabilities, Settings }
 import ./trials { has_trial, is_right_plan }
 
-pub fn add_routes(edit router: http.Router<Identity>) { router.read("GET /experiments", list_able) }
+pub fn add_routes(edit router: http.Router<Identity>) {
+  reads.add(edit router, "GET /experiments", list_able)
+}
 
 data Rivals is http.Query { first: List<Text> = [], second: List<Text> = [] }
 

@@ -6,15 +6,15 @@ import server/db { Page, Tx }
 import server/http
 import server/owned
 import server/row
-import server/verbs { Verbs }
 import ./access { Identity, Maintainer, Role }
 import ./filters { Filters, WantedFilters }
 import ./queries { WantedRuns, WantedSettings, Window }
+import ./reads
 import ./runs { MachineNames, Outcome, Run, Settings }
 
 pub fn add_routes(edit router: http.Router<Identity>) {
-  router.read("GET /tests", list_tests)
-  router.read("GET /runs", list_runs)
+  reads.add(edit router, "GET /tests", list_tests)
+  reads.add(edit router, "GET /runs", list_runs)
 }
 
 type Paging = owned.Wanted<1000>

@@ -1043,11 +1043,12 @@ test "the runs that a combination selects are set aside, and those that lack a s
   })
 }
 
-test "filters don't affect experiments" {
+test "experiments take no filters" {
   with_server(() => {
     expect register("pi").put("/capabilities", `{"cpu":["arm","x86"]}`).status() == 204
     link = "/experiments?first=cpu=arm&second=cpu=x86"
-    expect admin().get("{link}&without_machine=2&without=1:cpu=arm").int_at("machines.size") == 1
+    expect admin().get(link).int_at("machines.size") == 1
+    expect_to_refuse("{link}&without_machine=2&without=1:cpu=arm", "without_machine")
   })
 }
 
