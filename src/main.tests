@@ -1592,6 +1592,47 @@ test "a read refuses any other name, wherever it comes" (extra: Text, seed: u64)
   })
 }
 
+// ## Requests that are held back
+
+// Each is the header that announces a body, and that body.
+const framings: List<(Text, Text)> = [
+  ("Transfer-Encoding: chunked", "0\r\n\r\n"),
+  ("Content-Length: 1", "x"),
+]
+
+fn head_of(method: Str, link: Str, token: Str, framing: Str) -> Text {
+  "{method} {link} HTTP/1.1\r\nHost: localhost\r\nAuthorization: Bearer {token}\r\n{framing}\r\n\r\n"
+}
+
+// Sends the start of a request, does something else, and sends the rest a second later. Returns all
+// that came back.
+fn hold_back(start: Str, meanwhile: fn(), rest: Str) -> Text {
+  early = scenarios.write_bytes("held", start, 100ms)
+  meanwhile()
+  wait(1s)
+  late = scenarios.write_bytes("held", rest, 1s)
+  scenarios.close("held")
+  early.body + late.body
+}
+
+test "a removed maintainer can't read a later run by holding back a body" {
+  (framing, body) = framings[each(0..framings.size)]
+  is_replaced = each(false, true)
+  with_server(() => {
+    a = submit_with_broken_machine()
+    token = admin().post("/accounts", new_account("ann", :maintainer)).text_at("token")
+    whole = head_of("GET", "/runs?test=t", token, "Content-Length: 0")
+    expect scenarios.write_bytes("whole", whole, 1s).body.starts_with("HTTP/1.1 200")
+
+    reply = hold_back(head_of("GET", "/runs?test=t", token, framing), () => {
+      if is_replaced { give_token(4) } else { retire(4) }
+      expect submit(a, "later", "fail", "t").int_at("number") == 6
+    }, body)
+
+    expect reply.starts_with("HTTP/1.1 401") and not reply.contains("machine_id")
+  })
+}
+
 // ## A plain model of filters and causes
 // It drops runs from a list, and asks the search and `closest_passes` about what's left. Those two
 // have models of their own.
