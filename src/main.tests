@@ -1633,6 +1633,57 @@ test "a removed maintainer can't read a later run by holding back a body" {
   })
 }
 
+// Returns a whole request, whose body either has its size stated or comes as a chunk.
+fn request_of(method: Str, link: Str, token: Str, body: Str, is_chunked: Bool) -> Text {
+  if not is_chunked {
+    return head_of(method, link, token, "Content-Length: {body.size}") + body
+  }
+
+  head_of(method, link, token, "Transfer-Encoding: chunked")
+    + "{body.size.hex(2)}\r\n{body}\r\n0\r\n\r\n"
+}
+
+test "a read with a body is answered while its token is good" {
+  with_server(() => {
+    _ = submit_with_broken_machine()
+    for caller in [admin(), register("ann", :maintainer)] {
+      for link in links_to_every_read() {
+        reply = caller.with_slow_body(400ms).call("GET", link, `{}`)
+        expect reply.status() == 200 and reply.body == caller.get(link).body
+      }
+    }
+  })
+}
+
+test "no route answers a request that's still arriving when its token ends" (seed: u64) {
+  set_time_limit(120s)
+  with_server(() => {
+    _ = (submit_with_broken_machine(), register("ann", :maintainer), register("pi"))
+    var calls = links_to_every_read().map(link => (Text("GET"), link, Role.maintainer, Text(`{}`)))
+    calls += writes.map(write => (write.0, write.1.replace(":id", "2"), write.2, write.3))
+
+    var rng = random.new(seed)
+    for (method, link, role, body) in calls {
+      id = if role == :maintainer { 4 } else { 5 }
+      token = admin().post("/accounts/{id}/token", "").text_at("token")
+      request = request_of(method, link, token, body, is_chunked: rng.below(2) == 0)
+
+      // It stops somewhere in its body, or near the end of its headers.
+      cut = request.size - 1 - rng.below(body.size + 16)
+      is_replaced = rng.below(2) == 0
+      reply = hold_back(
+        request[..cut],
+        () => if is_replaced { give_token(id) } else { retire(id) },
+        request[cut..],
+      )
+
+      (head, answer) = reply.cut_text("\r\n\r\n")
+      expect head.starts_with("HTTP/1.1 401")
+      expect json.decode<Map<Text, Text>>(answer else "").keys() == ["error"]
+    }
+  })
+}
+
 // ## A plain model of filters and causes
 // It drops runs from a list, and asks the search and `closest_passes` about what's left. Those two
 // have models of their own.
