@@ -11,7 +11,7 @@ None.
 5. No combination that's left out of a report separates failures from passes better than one that's in it, unless rule 4 omits it.
 6. A machine is suggested for telling two explanations apart exactly when it's registered and able to try a run that does.
 7. A machine can only speak for itself, and only maintainers see the results.
-8. Once I'm told that a token has been revoked or replaced, it no longer works, whichever account it's for. Nothing more is saved with it, even by a request that had already begun.
+8. Once I'm told that a token has been revoked or replaced, it no longer works, whichever account it's for. Nothing more is saved with it, even by a request that had already begun, and a request that's still arriving gets no results. A read that had wholly arrived may finish.
 9. No maintainer but the admin can get a token for any maintainer's account but their own. So once I revoke theirs, no token that they obtained from the service can read results or manage accounts.
 10. In `/causes`, every kept run is counted exactly once: under one cause, or as unexplained.
 11. A run that I've filtered out has no effect on any count, ranking or closest pass.
@@ -46,6 +46,8 @@ None.
 - A link keeps the G of each combination that was asked for. A cause that's set aside takes the lowest G that's free.
 - A first explanation with fewer than `min_failures` failures ends the causes, even if a lower one has enough.
 - These are accepted as they are:
+  - A removed maintainer having kept a machine's token.
+  - Restoring a backup restoring the tokens of that day.
   - The 500 for a gap in the run numbers.
   - A daily limit that's per copy, covers only a machine's two routes and is cleared by a restart.
   - A run's number telling its machine how many runs the test has.

@@ -128,6 +128,8 @@ The admin is account 1, a maintainer whom only ADMIN_TOKEN signs in as. To repla
 
 Only the admin may register a maintainer, or replace or revoke another maintainer's token. Other maintainers get 403 for those. They may replace or revoke their own token, list the accounts, register machines, and replace or revoke any machine's token.
 
+A request that's still arriving when its token is revoked or replaced gets 401. A read that had wholly arrived may finish.
+
 Revoking a maintainer's token revokes no other. The machines that they registered go on working, since volunteers hold those tokens. **If the maintainer may have kept a machine's token, it has to be replaced.** It can't read results or manage accounts, but it can submit runs and capabilities as that machine.
 
 An earlier version let any maintainer get a token for another, and those tokens go on working. So once every copy is upgraded, look through `GET /accounts`, and revoke or replace any maintainer's token that you aren't sure of.
@@ -189,5 +191,5 @@ Only tested:
 - That ADMIN_TOKEN signs in as the admin, that the right account's role is read, and that the routes change just the account that they were given permission for.
 - That a token works until it's reported revoked or replaced, and that a removed maintainer is left with none that reads results or manages accounts. Those are tried on generated histories, and with two copies racing.
 - That callers get 503 while the database is down.
-- That no route saves anything for a token that's revoked or replaced while its request is under way. A read that has begun may finish.
+- That no route saves anything for a token that's revoked or replaced while its request is under way, or gives results to a request that's still arriving then.
 - The limits above, at their edges. The daily limit's test starts from a count that's nearly used up. The time and memory were only measured.

@@ -9,5 +9,5 @@ limits src/main.stet
   only src/access may use server/tables
   nobody may use db.unchecked
 
-  // A maintainer's read is added by src/reads, which refuses what the route doesn't take.
+  // A maintainer's read is added by src/reads, which checks its parameters and its token.
   nobody may use http.Staff.admit

@@ -73,13 +73,21 @@ fn hold_token(edit tx: Tx, caller: SignedIn<Identity>) {
   hash = caller.id.token_hash else return
   lock_account(edit tx, caller.id.account_id)
   own = Accounts.readable(caller.owner())
-  if tx.one<Int>("select id from {own} where token_hash = {hash}") is none {
-    fail error.new(401, "That token has been revoked or replaced.")
-  }
+  if tx.one<Int>("select id from {own} where token_hash = {hash}") is none { fail token_ended() }
 }
+
+fn token_ended() -> error.Error { error.new(401, "That token has been revoked or replaced.") }
 
 // A maintainer who only reads.
 pub type Maintainer = Staff<Identity>
+
+// Looks again as `hold_token` does, but holds nothing, since a read may finish once it has arrived.
+pub fn confirm_token(maintainer: Maintainer) {
+  hash = maintainer.id.token_hash else return
+  if db.one<Int>("select id from {accounts(maintainer)} where token_hash = {hash}") is none {
+    fail token_ended()
+  }
+}
 
 // A maintainer who writes, and whose token is held until that's done.
 pub check Manager { maintainer: Maintainer }

@@ -1,5 +1,5 @@
-// A maintainer's reads. The library ignores whatever a request has that its handler doesn't take,
-// so a misspelled filter would get an answer. These routes refuse it.
+// A maintainer's reads. The library would answer one that has a misspelled filter, or whose token
+// ended while it was arriving. These routes refuse those.
 import error
 import serving
 import url
@@ -20,12 +20,18 @@ pub fn add<Inputs: record of http.Input + Parameters, R: http.Reply>(
 ) {
   from handler
 
-  router.read(route, (reader: Reader<Inputs>, ..inputs) => handler(reader.maintainer, ..inputs))
+  router.read(route, (reader: Reader<Inputs>, ..inputs) => {
+    // The token was looked up when the headers arrived, and a body can be held back after that.
+    if reader.had_body { access.confirm_token(reader.maintainer) }
+    handler(reader.maintainer, ..inputs)
+  })
 }
 
-// A maintainer whose request has been checked. That comes after a 401 or a 403, and before any
+// A maintainer whose parameters have been checked. That comes after a 401 or a 403, and before any
 // input is read.
-pub check Reader<Inputs> { maintainer: Maintainer }
+pub check Reader<Inputs> { maintainer: Maintainer, had_body: Bool }
+
+pub data Arrival { request: http.Request }
 
 pub Reader<Inputs: record of http.Input + Parameters> is verbs.Caller<Identity> {
   checks = ["parameters"]
@@ -39,8 +45,8 @@ pub Reader<Inputs: record of http.Input + Parameters> is verbs.Caller<Identity> 
     }
   }
 
-  fn admit(take by: Maintainer, _given: (), edit _tx: verbs.NoDatabase) -> Reader<Inputs> {
-    Reader { maintainer: by }
+  fn admit(take by: Maintainer, given: Arrival, edit _tx: verbs.NoDatabase) -> Reader<Inputs> {
+    Reader { maintainer: by, had_body: given.request.has_body() }
   }
 }
 
