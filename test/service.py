@@ -81,3 +81,11 @@ def is_up(service):
 def psql(command, rows=""):
     arguments = ["psql", "-q", os.environ["DATABASE_URL"], "-c", command]
     subprocess.run(arguments, input=rows, text=True, check=True)
+
+
+@contextlib.contextmanager
+def within(seconds):
+    started = time.monotonic()
+    yield
+    took = time.monotonic() - started
+    assert took < seconds, f"it took {took:.1f} s"
