@@ -4,7 +4,7 @@
 None.
 
 ## What must always hold
-1. Every count that I'm shown equals the number of distinct runs that I can list for it. Every link that I'm given works, and each count's link lists exactly the runs counted, even if more runs arrive, or machines are retired or brought back, before I look.
+1. Every count that I'm shown equals the number of distinct runs that I can list for it. Every link that I'm given works, and each count's link lists exactly the runs counted, even if more runs arrive, or machines are retired or brought back, before I look, and however long the history of runs or of retirements.
 2. A result that a machine sends twice is one run, and a run that's been accepted is never changed or lost.
 3. A setting that a run didn't record never counts as a match.
 4. I'm never shown a combination when a simpler one within it selects exactly the same runs.
@@ -48,6 +48,9 @@ None.
 - These are accepted as they are:
   - A removed maintainer having kept a machine's token.
   - Restoring a backup restoring the tokens of that day.
+  - Bringing a machine back bringing back its old runs.
+  - An older copy ignoring a newer filter.
+  - The migration for `without_retired` having no way back, and `retired_as_of` and its pages as they're described above.
   - The 500 for a gap in the run numbers.
   - A daily limit that's per copy, covers only a machine's two routes and is cleared by a restart.
   - A run's number telling its machine how many runs the test has.

@@ -181,7 +181,7 @@ Only tested:
 - That the routes load the right runs, pass on what was asked for and send what was worked out, and that a count's link lists the runs that were counted.
 - Reading the filters, dropping just the runs that they name, and carrying them in links. Filtered reports and their links are compared with a plain model, on generated runs and filters.
 - That each read takes its own parameters and refuses any other. Every route is tried with the other routes' names, and with generated ones.
-- That `without_retired` gives what naming every retired machine does, and that its links keep their answers when machines are retired or brought back. Those are tried on generated histories, with two copies racing, and with 20,000 retired machines.
+- That `without_retired` gives what naming every retired machine does, and that its links keep their answers when machines are retired or brought back. Those are tried on generated histories, with two copies racing, with up to 600,000 retired machines, and after up to 150,000 changes that are shared among them in several ways.
 - That each cause is the first explanation of what's left, with that explanation's `separation`, and that the causes don't stop early. They're compared with plain models too, on generated runs and at the largest size.
 - That a top machine has the right name.
 - Finding the registered machines and joining their batches, against trying every run on 36 machines, and with 5,000 on the built program.
