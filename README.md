@@ -120,6 +120,7 @@ Filters store nothing, so pass them with each request. Giving the machine a new 
   - `without=G:name=value` drops the runs that a combination selects. G is 1 to 10, and the one to three settings with the same G form one combination. A run that didn't record one of them stays.
   - A malformed filter gets 400, and an ID that isn't a machine's gets 404. A retired machine can be named.
 - Explanations and closest passes take a `limit` of up to 100, which is 10 by default. Tests, runs and accounts come in pages, so pass a page's `next` as `after`.
+- A page of `/runs` looks at up to 100,000 runs. So **if the range has more than that, a page may come short, or even empty, and still have a `next`.** Keep going until there's no `next`.
 - A maintainer's `GET` with a parameter that its route doesn't take gets 400, and the reply's `field` names it. Names are compared exactly, after percent-decoding, and a stray `&` is harmless. A 401 or 403 comes before this, and a 404 after. `/healthz` and the routes that write ignore the query.
 - `GET /healthz` needs no token. It says that the copy is serving, and doesn't try the database.
 
@@ -137,7 +138,7 @@ An earlier version let any maintainer get a token for another, and those tokens 
 ## Limits
 A run has up to 64 settings. A name is up to 64 letters, digits, `.`, `-` or `_`, and a value is a string of 1 to 128 bytes. A test's name and a key are up to 200 bytes, and a body is up to 64 KiB. No stored text may contain U+0000. A machine may call its two routes 200,000 times a day on each copy.
 
-A test can have any number of runs, and up to 20,000 are compared at once, not counting those that the filters drop. Beyond that the reply is a 422 that names the smallest `from` that fits. With every limit reached, a comparison took 3 to 15 seconds, or up to 26 if the values were all control characters, and about 0.6 GB. Ten causes took about 25 seconds among random runs, and 28 to 108 among runs that were made to be hard, with values of control characters. A request is stopped after 2 minutes. Each that's under way needs its own memory, and gets 503 or 507 if there isn't enough.
+A test can have any number of runs, and up to 20,000 are compared at once, not counting those that the filters drop. Beyond that the reply is a 422 that names the smallest `from` that fits. With every limit reached, a comparison took 3 to 15 seconds, or up to 26 if the values were all control characters, and about 0.6 GB. Ten causes took about 25 seconds among random runs, and 28 to 108 among runs that were made to be hard, with values of control characters. Filters are applied to the whole range, so dropping 3,000,000 large runs by `without` takes over a minute. A comparison is stopped after 2 minutes, even from a link. A page of runs took up to 6 seconds, however long the history, and is stopped after 30. Each comparison that's under way needs its own memory, and gets 503 or 507 if there isn't enough.
 
 ## What's proved, and what's tested
 The proofs are about what's worked out from runs and machines once they've been loaded from the database, and about the checks on who manages accounts. Loading the right runs for your range and filters is only tested, and so is every link. The proofs cover any input, but don't promise an answer, since a request can still run out of time or memory.
@@ -179,6 +180,7 @@ Kept by the database: a machine's key names one run of a test, no run is changed
 
 Only tested:
 - That the routes load the right runs, pass on what was asked for and send what was worked out, and that a count's link lists the runs that were counted.
+- That the pages of a long range list each run once and in order. They're tried with each filter on 300,000 runs, and with one on 3,000,000.
 - Reading the filters, dropping just the runs that they name, and carrying them in links. Filtered reports and their links are compared with a plain model, on generated runs and filters.
 - That each read takes its own parameters and refuses any other. Every route is tried with the other routes' names, and with generated ones.
 - That `without_retired` gives what naming every retired machine does, and that its links keep their answers when machines are retired or brought back. Those are tried on generated histories, with two copies racing, with up to 600,000 retired machines, and after up to 150,000 changes that are shared among them in several ways.

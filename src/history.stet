@@ -232,7 +232,30 @@ fn list_runs(
 ) -> Page<ListedRun> {
   combination = json.AsText(settings.combination())
   window = find_window(maintainer, wanted, filters.read())
-  var rows = kept_rows(maintainer, window).where("settings @> {combination}")
+  through = end_of_page(maintainer, window, paging.page().after)
+  var rows = kept_rows(maintainer, Window { ..window, through }).where("settings @> {combination}")
   if only.outcome is some(outcome) { rows = rows.where("outcome = {outcome}") }
-  db.page<ListedRun>(rows, "number", paging.page())
+  var page = db.page<ListedRun>(rows, "number", paging.page())
+  if page.next is none and through < window.through { page.next = cursor_after(through) }
+  page
+}
+
+// A page looks at no more runs than this, however few it lists. The largest take about 6 s.
+const max_runs_per_page = 100_000
+
+data Numbered is Row { number: Int }
+
+// The number of the last run that a page may look at.
+fn end_of_page(maintainer: Maintainer, window: Window, after: Text?) -> Int {
+  if window.range_size() <= max_runs_per_page { return window.through }
+  rows = rows_in_range(maintainer, window)
+  [first] = db.page<Numbered>(rows, "number", db.PageRequest { after, limit: 1 }).items
+    else return window.through
+  first.number + min(window.through - first.number, max_runs_per_page - 1)
+}
+
+// The `next` of a page that ends at this number. Only `db.page` can spell one.
+fn cursor_after(number: Int) -> Text? {
+  two: sql.Rows<Numbered> = "select number from generate_series({number}, {number + 1}) number"
+  db.page<Numbered>(two, "number", db.PageRequest { limit: 1 }).next
 }
