@@ -1,7 +1,7 @@
 # Notes
 
 ## Open questions
-None.
+- Is README.md's warning enough for an ADMIN_TOKEN with stray white space? The service starts with one, because refusing would guard the token less well. The runtime holds it as a key, which the program can compare with but never read, and Stet won't let one name be both a key and a readable setting. To refuse, the program would have to read the token's text, and could no longer take it from a key file.
 
 ## What must always hold
 1. Every count that I'm shown equals the number of distinct runs that I can list for it. Every link that I'm given works, and each count's link lists exactly the runs counted, even if more runs arrive, or machines are retired or brought back, before I look, and however long the history of runs or of retirements.

@@ -9,6 +9,8 @@ A file system test fails on some volunteers' machines and passes on the rest. Th
     export ADMIN_TOKEN=$(openssl rand -hex 16)    # the admin's token
     out/main &                                    # serves http://127.0.0.1:8080
 
+**ADMIN_TOKEN mustn't begin or end with white space, or hold a line break.** If it does, as when it's filled from a file that ends in a newline, the service starts without a warning and the admin gets 401. Mend the value and restart. The service can't check this, since the token is kept where its own code can't read it. So after setting a token, try it on `GET /tests`. Spaces inside it are fine, and it has to be at least 16 bytes.
+
 `HOST` and `PORT` change the address, and `HOSTS` lists the names that it answers to.
 
 ## An example
