@@ -131,7 +131,7 @@ The admin is account 1, a maintainer whom only ADMIN_TOKEN signs in as. To repla
 
 Only the admin may register a maintainer, or replace or revoke another maintainer's token. Other maintainers get 403 for those. They may replace or revoke their own token, list the accounts, register machines, and replace or revoke any machine's token.
 
-A request that's still arriving when its token is revoked or replaced gets 401. A read that had wholly arrived may finish.
+A request that's still arriving when its token is revoked or replaced is refused, with 401 if nothing else is wrong with it. A read that had wholly arrived may finish.
 
 Revoking a maintainer's token revokes no other. The machines that they registered go on working, since volunteers hold those tokens. **If the maintainer may have kept a machine's token, it has to be replaced.** It can't read results or manage accounts, but it can submit runs and capabilities as that machine.
 
