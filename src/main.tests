@@ -44,6 +44,16 @@ fn register(name: Str, role: Role = :machine) -> TestClient {
   with_token(name, admin().post("/accounts", new_account(name, role)).text_at("token"))
 }
 
+// This retires a machine, or removes a maintainer.
+fn revoke_token(id: Int) {
+  expect admin().delete("/accounts/{id}/token").status() == 204
+}
+
+// This replaces the account's token, or brings it back if it had none.
+fn give_token(id: Int) {
+  expect admin().post("/accounts/{id}/token", `{}`).status() == 201
+}
+
 // `run` is a line such as "fail cpu=arm size=4096".
 fn submit(machine: TestClient, key: Str, run: Str, test_name: Str = "generic/475") -> Reply {
   (outcome, settings) = run.cut(' ')
@@ -86,7 +96,7 @@ test "a token stops working when it's replaced or revoked" {
     expect second.get("/accounts").json_at("items.1")
       == `{"id":2,"name":"ann","role":"maintainer","has_token":true,"capabilities":{}}`
 
-    expect admin().delete("/accounts/2/token").status() == 204
+    revoke_token(2)
     expect second.get("/accounts").status() == 401
     expect admin().get("/accounts").json_at("items.1.has_token") == "false"
     expect admin().delete("/accounts/3/token").status() == 404
@@ -280,7 +290,7 @@ test "only the admin manages other maintainers, and a removed one's machines go 
     new_helper = holder_of("helper", helper.post("/accounts/3/token", ""))
     expect helper.get("/tests").status() == 401
     expect new_helper.get("/tests").status() == 200
-    expect admin().delete("/accounts/3/token").status() == 204
+    revoke_token(3)
     expect new_helper.get("/tests").status() == 401
     for machine in [rack, new_pi] {
       expect submit(machine, "a", "pass").status() == 201
@@ -296,7 +306,7 @@ test "only the admin manages other maintainers, and a removed one's machines go 
     namesake = register("admin", :maintainer)
     expect namesake.post("/accounts", spare).status() == 403
     expect namesake.delete("/accounts/2/token").status() == 403
-    expect admin().delete("/accounts/6/token").status() == 204
+    revoke_token(6)
     expect namesake.get("/tests").status() == 401
 
     // A maintainer can leave.
@@ -316,9 +326,7 @@ test "each kind of caller may change just these tokens, and a refusal changes no
   with_server(() => {
     callers = [admin(), register("lead", :maintainer), register("pi")]
     for role in [Role.maintainer, :maintainer, :machine] { _ = register("other", role) }
-    for id in [5, 6] {
-      expect admin().delete("/accounts/{id}/token").status() == 204
-    }
+    for id in [5, 6] { revoke_token(id) }
 
     // Each row has the answers to the admin, to lead and to pi.
     for (id, statuses) in [
@@ -362,19 +370,11 @@ test "a retired machine is refused, and its runs stay" {
   with_server(() => {
     rig = register("rig")
     expect submit(rig, "a", "fail").status() == 201
-    expect admin().delete("/accounts/2/token").status() == 204
+    revoke_token(2)
     expect submit(rig, "b", "fail").status() == 401
     expect rig.put("/capabilities", `{}`).status() == 401
     expect listed("/runs?test=generic/475") == [1]
   })
-}
-
-fn retire(id: Int) {
-  expect admin().delete("/accounts/{id}/token").status() == 204
-}
-
-fn give_token(id: Int) {
-  expect admin().post("/accounts/{id}/token", `{}`).status() == 201
 }
 
 // Each is like "2 retired" or "2 back", in the order of their numbers.
@@ -391,11 +391,11 @@ test "a change is recorded just when a machine is retired or brought back" {
   with_server(() => {
     _ = (register("pi"), register("mac"), register("ann", :maintainer))
     give_token(2)
-    retire(4)
+    revoke_token(4)
     give_token(4)
     expect retirement_changes() == []
 
-    for id in [3, 3, 2] { retire(id) }
+    for id in [3, 3, 2] { revoke_token(id) }
     for id in [3, 3] { give_token(id) }
     expect retirement_changes() == ["3 retired", "2 retired", "3 back"]
   })
@@ -404,7 +404,7 @@ test "a change is recorded just when a machine is retired or brought back" {
 test "machines that are retired at once get a number each" {
   with_server(() => {
     for name in ["pi", "mac", "rig"] { _ = register(name) }
-    _ = simulate(only: [], () => tasks.map_index(3, i => retire(i + 2)))
+    _ = simulate(only: [], () => tasks.map_index(3, i => revoke_token(i + 2)))
     expect retirement_changes().sorted() == ["2 retired", "3 retired", "4 retired"]
   })
 }
@@ -523,7 +523,7 @@ test "in any history, a removed maintainer is left with no way in" (calls: Token
       expect accounts.text_at("items.{token.account_id - 1}.role") == "machine"
     }
 
-    expect admin().delete("/accounts/2/token").status() == 204
+    revoke_token(2)
     for token in tokens.issued.filter(token => token.account_id == 2 or token.obtained_by == 2) {
       refusal = if token.is_ended or token.account_id == 2 { 401 } else { 403 }
       expect token.client.get("/tests").status() == refusal
@@ -1020,7 +1020,7 @@ test "a report leaves out a machine's runs, even once it's retired" {
     expect counted(first.failures) == [1, 3] and counted(first.passes) == [11]
     expect closest_at(first.closest_passes).map(it => it.1) == [3; 5]
 
-    expect admin().delete("/accounts/3/token").status() == 204
+    revoke_token(3)
     expect report_at(link) == report
   })
 }
@@ -1132,7 +1132,7 @@ test "an explanation names the machine with the most of its failures, or the fir
     expect top_of(found[1].top_machine) == (2, "a", [1, 3])
 
     // Only the kept runs decide it, and its link keeps to them.
-    expect admin().delete("/accounts/3/token").status() == 204
+    revoke_token(3)
     expect top_for(found[1].settings, "from=2") == (3, "b", [2, 4])
     expect top_for(found[1].settings, "from=2&without=4:cpu=arm") == (2, "a", [3])
     expect top_for(found[1].settings, "machine=2&without_machine=4") == (2, "a", [1, 3])
@@ -1306,9 +1306,9 @@ test "a machine's runs are left out just while it has no token" {
     expect (first.settings, first.separation, counted(first.failures))
       == (settings_of("cpu=arm"), 3.0 / 7.0, [2, 5, 6])
 
-    retire(3)
+    revoke_token(3)
     expect listed("/runs?{in_service}") == [1, 3, 7, 8, 9, 10, 11, 12]
-    retire(2)
+    revoke_token(2)
     expect listed("/runs?{in_service}") == [12]
     give_token(3)
     expect listed("/runs?{in_service}") == [2, 4, 5, 6, 12]
@@ -1318,7 +1318,7 @@ test "a machine's runs are left out just while it has no token" {
 test "a report, the causes and the closest passes leave out a retired machine" {
   with_server(() => {
     _ = submit_mixed_causes()
-    retire(3)
+    revoke_token(3)
     report = report_at("/explanations?{in_service}")
     expect counted(report.failures) == [1, 3, 12] and counted(report.passes) == [7, 8, 9, 10, 11]
     expect report.explanations.map(it => (it.settings, it.separation)) == [
@@ -1349,7 +1349,7 @@ test "a retired machine still counts, unless it's asked to be left out" {
   with_server(() => {
     _ = submit_mixed_causes()
     before = filtered_routes.map(path => admin().get("{path}?test=t").body)
-    retire(3)
+    revoke_token(3)
     for unused in ["", "&without_retired=false", "&retired_as_of=1"] {
       expect filtered_routes.map(path => admin().get("{path}?test=t{unused}").body) == before
       report = report_at("/explanations?test=t{unused}")
@@ -1361,7 +1361,7 @@ test "a retired machine still counts, unless it's asked to be left out" {
 test "retired machines are left out along with what the range and the other filters drop" {
   with_server(() => {
     machines = submit_mixed_causes()
-    retire(3)
+    revoke_token(3)
     expect listed("/runs?{in_service}&without_machine=4") == [1, 3, 7, 8, 9, 10, 11]
     expect listed("/runs?{in_service}&without=1:compression=zstd") == [7, 9, 10, 12]
     expect listed("/runs?{in_service}&from=2&through=8") == [3, 7, 8]
@@ -1393,7 +1393,7 @@ test "every link gives what it gave before, after machines are retired and broug
         }
       }
 
-      if change == "retire" { retire(id) } else { give_token(id) }
+      if change == "retire" { revoke_token(id) } else { give_token(id) }
     }
 
     for link, body in before { expect admin().get(link).body == body }
@@ -1407,7 +1407,7 @@ test "a report that's made while machines are retired and brought back agrees wi
       expect submit(register(name), "a", "fail cpu=arm").status() == 201
     }
 
-    retire(4)
+    revoke_token(4)
     replies = simulate(only: [], () => tasks.map_index(3, i => match i {
       0 => admin().delete("/accounts/3/token")
       1 => admin().post("/accounts/4/token", `{}`)
@@ -1453,7 +1453,7 @@ fn submit_with_broken_machine() -> TestClient {
     expect submit(if at < 3 { a } else { b }, "{at}", run, "t").status() == 201
   }
 
-  retire(3)
+  revoke_token(3)
   a
 }
 
@@ -1625,7 +1625,7 @@ test "a removed maintainer can't read a later run by holding back a body" {
     expect scenarios.write_bytes("whole", whole, 1s).body.starts_with("HTTP/1.1 200")
 
     reply = hold_back(head_of("GET", "/runs?test=t", token, framing), () => {
-      if is_replaced { give_token(4) } else { retire(4) }
+      if is_replaced { give_token(4) } else { revoke_token(4) }
       expect submit(a, "later", "fail", "t").int_at("number") == 6
     }, body)
 
@@ -1673,7 +1673,7 @@ test "no route answers a request that's still arriving when its token ends" (see
       is_replaced = rng.below(2) == 0
       reply = hold_back(
         request[..cut],
-        () => if is_replaced { give_token(id) } else { retire(id) },
+        () => if is_replaced { give_token(id) } else { revoke_token(id) },
         request[cut..],
       )
 
@@ -1736,7 +1736,7 @@ fn change_tokens(edit retired: Set<Int>, edit rng: random.Rng) {
   for _ in 0..rng.below(6) {
     id = 2 + rng.below(3)
     if rng.below(2) == 0 {
-      retire(id)
+      revoke_token(id)
       retired.add(id)
     } else {
       give_token(id)
@@ -1878,7 +1878,7 @@ test "rival explanations link to the machines that could tell them apart" {
       == `[{"id":3,"name":"pi","only_first":{"cpu":"arm","zip":"none"},"only_second":null},`
         + `{"id":6,"name":"tower","only_first":null,"only_second":{"zip":"zstd","cpu":"x86"}}]`
 
-    _ = admin().delete("/accounts/3/token")
+    revoke_token(3)
     expect admin().get(link).int_at("machines.size") == 1
     expect admin().get("/experiments?first=cpu=arm").status() == 400
 
@@ -1938,14 +1938,8 @@ test "the machines that are suggested agree with trying every run on every machi
       active["rig {at}"] = capabilities
 
       // Some are retired, and some of those are given a new token.
-      if at % 4 == 0 {
-        expect admin().delete("/accounts/{at + 3}/token").status() == 204
-      }
-
-      if at % 8 == 0 {
-        expect admin().post("/accounts/{at + 3}/token", "").status() == 201
-      }
-
+      if at % 4 == 0 { revoke_token(at + 3) }
+      if at % 8 == 0 { give_token(at + 3) }
       if at % 8 == 4 { active.retain((name, _) => name != "rig {at}") }
     }
 
