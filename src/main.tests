@@ -17,7 +17,7 @@ import ./closest { ClosePass }
 import ./queries
 import ./report { Count, Explanation, Report, TopMachine }
 import ./runs { Capabilities, Outcome, Run, Settings, Value }
-import ./samples { random_runs, settings_of }
+import ./samples { line_of, random_runs, settings_of }
 import ./search
 
 with scenarios
@@ -764,15 +764,17 @@ const explanations: Str = "/explanations?test=generic/475"
 
 fn report_at(link: Str) -> Report { json.decode<Report>(admin().get(link).body) }
 
-fn expect_counts_to_match_lists(report: Report) {
-  var counts: List<Count> = [report.failures, report.passes]
-  for shown in report.explanations {
-    counts.extend([shown.failures, shown.passes, shown.top_machine.failures])
-  }
+// The runs that a count's link lists, which have to be distinct, and as many as it says.
+fn counted(shown: Count) -> List<Int> {
+  numbers = listed(shown.link)
+  expect numbers.size == shown.count and Set.of(numbers).size == shown.count
+  numbers
+}
 
-  for shown in counts {
-    numbers = listed(shown.link)
-    expect numbers.size == shown.count and Set.of(numbers).size == shown.count
+fn expect_counts_to_match_lists(report: Report) {
+  for count in [report.failures, report.passes] { _ = counted(count) }
+  for shown in report.explanations {
+    for count in [shown.failures, shown.passes, shown.top_machine.failures] { _ = counted(count) }
   }
 }
 
@@ -809,10 +811,7 @@ test "a report ranks the combinations, with their counts" {
 test "each count lists that many runs, even after more have arrived" (seed: u64) {
   set_time_limit(120s)
   with_server(() => {
-    lines = random_runs(seed).first_items(9).map(run => {
-      "{run.outcome.name} " + run.settings.map((name, value) => "{name}={value}").join(" ")
-    })
-
+    lines = random_runs(seed).first_items(9).map(run => line_of(run))
     (early, late) = (register("early"), register("late"))
     _ = submit(early, "bare", "pass")
     for at, line in lines { _ = submit(early, "{at}", line) }
@@ -979,13 +978,6 @@ fn submit_mixed_causes() -> Map<Text, TestClient> {
   }
 
   machines
-}
-
-// The runs that a count's link lists, which have to be as many as it says.
-fn counted(shown: Count) -> List<Int> {
-  numbers = listed(shown.link)
-  expect numbers.size == shown.count
-  numbers
 }
 
 const filtered_routes: List<Text> = ["/runs", "/explanations", "/closest-passes", "/causes"]
@@ -1232,12 +1224,30 @@ fn links_in(body: Str) -> List<Text> {
     .map(it => Text(it))
 }
 
+// The body that each link gave when it was first followed.
+type SavedLinks = Map<Text, Text>
+
+// Follows each link in the reply to `asked`. One that's already saved has to give the same again.
+fn save_links(edit saved: SavedLinks, asked: Str, at_least: Int) {
+  links = links_in(admin().get(asked).body)
+  expect links.size >= at_least
+  for link in links {
+    reply = admin().get(link)
+    expect reply.status() == 200
+    expect saved.get_or_insert(link, reply.body) == reply.body
+  }
+}
+
+fn expect_same_answers(saved: SavedLinks) {
+  for link, body in saved { expect admin().get(link).body == body }
+}
+
 test "every link gives what it gave before, after more runs have arrived" {
   set_time_limit(120s)
   with_server(() => {
     machines = submit_mixed_causes()
     nine = List.filled_by(9, at => "&without={at + 2}:x={at + 2}").join("")
-    var before = Map<Text, Text>()
+    var saved = SavedLinks()
     for asked in [
       "/explanations?test=t",
       "/explanations?test=t&without_machine=3",
@@ -1247,13 +1257,7 @@ test "every link gives what it gave before, after more runs have arrived" {
       "/causes?test=t&min_failures=1",
       "/causes?test=t&min_failures=1{nine}",
     ] {
-      links = links_in(admin().get(asked).body)
-      expect links.size >= 4
-      for link in links {
-        reply = admin().get(link)
-        expect reply.status() == 200
-        before[link] = reply.body
-      }
+      save_links(edit saved, asked, at_least: 4)
     }
 
     expect submit(machines["a"], "13", "fail block_size=1024 compression=zstd cpu=x86", "t")
@@ -1262,7 +1266,7 @@ test "every link gives what it gave before, after more runs have arrived" {
     expect submit(machines["c"], "14", "pass block_size=4096 compression=none cpu=x86", "t")
         .int_at("number")
       == 14
-    for link, body in before { expect admin().get(link).body == body }
+    expect_same_answers(saved)
   })
 }
 
@@ -1378,25 +1382,19 @@ test "every link gives what it gave before, after machines are retired and broug
   set_time_limit(120s)
   with_server(() => {
     _ = submit_mixed_causes()
-    var before = Map<Text, Text>()
+    var saved = SavedLinks()
     for (change, id) in [("retire", 3), ("retire", 4), ("give", 3), ("retire", 3), ("give", 4)] {
       for asked in [
         "/explanations?{in_service}&limit=1",
         "/causes?{in_service}&min_failures=2&retired_as_of=99",
       ] {
-        links = links_in(admin().get(asked).body)
-        expect links.size >= 6
-        for link in links {
-          reply = admin().get(link)
-          expect reply.status() == 200
-          expect before.get_or_insert(link, reply.body) == reply.body
-        }
+        save_links(edit saved, asked, at_least: 6)
       }
 
       if change == "retire" { revoke_token(id) } else { give_token(id) }
     }
 
-    for link, body in before { expect admin().get(link).body == body }
+    expect_same_answers(saved)
   })
 }
 
@@ -1753,8 +1751,7 @@ fn with_filtered_runs(seed: u64, scene: fn(Str, [Run])) {
   with_server(() => {
     machines = Map.of([2, 3, 4], id => (id, register("rig {id}")))
     for run in runs {
-      line = "{run.outcome.name} " + run.settings.map((name, value) => "{name}={value}").join(" ")
-      expect submit(machines[run.machine_id], "{run.number}", line).status() == 201
+      expect submit(machines[run.machine_id], "{run.number}", line_of(run)).status() == 201
     }
 
     var retired = Set<Int>(), rng = random.new(~seed)

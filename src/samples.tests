@@ -22,6 +22,11 @@ pub fn runs_of(lines: [Str]) -> List<Run> {
   })
 }
 
+// Writes a run as `runs_of` reads it.
+pub fn line_of(run: Run) -> Text {
+  "{run.outcome.name} " + run.settings.map((name, value) => "{name}={value}").join(" ")
+}
+
 // The ids of the first three machines that are registered.
 fn random_machine(edit rng: random.Rng) -> Int { 2 + rng.below(3) }
 
