@@ -40,8 +40,13 @@ fn new_account(name: Str, role: Role) -> Text {
   json.object().put("name", name).put("role", role).finish()
 }
 
+// Returns the new account's token.
+fn new_token(name: Str, role: Role) -> Text {
+  admin().post("/accounts", new_account(name, role)).text_at("token")
+}
+
 fn register(name: Str, role: Role = :machine) -> TestClient {
-  with_token(name, admin().post("/accounts", new_account(name, role)).text_at("token"))
+  with_token(name, new_token(name, role))
 }
 
 // This retires a machine, or removes a maintainer.
@@ -103,67 +108,6 @@ test "a token stops working when it's replaced or revoked" {
   })
 }
 
-// Sends a call so slowly that its caller has signed in, but not finished it, when the admin revokes
-// or replaces the token of account 2.
-fn send_while_losing_token(call: Call, admin_method: Str) -> Reply {
-  replies = tasks.map_index(2, i => {
-    if i == 0 { return call.send() }
-    wait(100ms)
-    admin().call(admin_method, "/accounts/2/token", "")
-  })
-
-  expect replies[1].status() == if admin_method == "DELETE" { 204 } else { 201 }
-  replies[0]
-}
-
-test "a maintainer can't undo the revoking of their token by replacing it" {
-  with_server(() => {
-    ann = register("ann", :maintainer).with_slow_body(400ms)
-    reply = send_while_losing_token(ann.new_request("POST", "/accounts/2/token", `{}`), "DELETE")
-    expect admin().get("/accounts").json_at("items.1.has_token") == "false"
-    expect reply.status() == 401
-  })
-}
-
-// Every route that writes, with who may call it and a body that it accepts.
-const writes: List<(Text, Text, Role, Text)> = [
-  ("POST", "/accounts", :maintainer, `{"name":"spare","role":"machine"}`),
-  ("POST", "/accounts/:id/token", :maintainer, `{}`),
-  ("DELETE", "/accounts/:id/token", :maintainer, `{}`),
-  ("PUT", "/capabilities", :machine, `{"cpu":["arm"]}`),
-  ("POST", "/runs", :machine, `{"test":"t","key":"a","outcome":"pass","settings":{}}`),
-]
-
-// It leaves out the token of account 2.
-fn saved_rows() -> List<List<Text?>> {
-  test_db.rows(
-    "select capabilities, case when id <> 2 then token_hash::text end from account order by id"
-  )
-    + test_db.rows("select name from test")
-    + test_db.rows("select key from run")
-}
-
-test "no route saves anything for a token that has been revoked or replaced" {
-  set_time_limit(120s)
-  (method, pattern, role, body) = writes[each(0..writes.size)]
-  admin_method = each("DELETE", "POST")
-  with_server(() => {
-    expect served_routes().filter(route => route.0 != "GET").sorted()
-      == writes.map(write => (write.0, write.1)).sorted()
-
-    (ann, bob, _) = (register("ann", role), register("bob", role), register("pi"))
-    path = pattern.replace(":id", "4")
-    before = saved_rows()
-    late = ann.with_slow_body(400ms).new_request(method, path, body)
-    expect send_while_losing_token(late, admin_method).status() == 401
-    expect saved_rows() == before
-
-    // The same call works for a caller who keeps their token.
-    expect bob.with_slow_body(400ms).call(method, path, body).status() is 201 | 204
-    expect saved_rows() != before
-  })
-}
-
 test "two maintainers who revoke each other's tokens at once are both refused" {
   with_server(() => {
     maintainers = ["ann", "bob"].map(name => register(name, :maintainer))
@@ -190,6 +134,15 @@ test "of two calls that replace their own token at once, only one succeeds" {
 // Whether each account is listed as having a token, in the order of their ids.
 fn listed_has_token() -> List<Bool> {
   json.parse(admin().get("/accounts").body).at("items").items().map(it => it.at("has_token").bool())
+}
+
+// It leaves out the token of account 2.
+fn saved_rows() -> List<List<Text?>> {
+  test_db.rows(
+    "select capabilities, case when id <> 2 then token_hash::text end from account order by id"
+  )
+    + test_db.rows("select name from test")
+    + test_db.rows("select key from run")
 }
 
 test "the admin's token can't be replaced or revoked" {
@@ -1592,53 +1545,115 @@ test "a read refuses any other name, wherever it comes" (extra: Text, seed: u64)
 
 // ## Requests that are held back
 
-// Each is the header that announces a body, and that body.
-const framings: List<(Text, Text)> = [
-  ("Transfer-Encoding: chunked", "0\r\n\r\n"),
-  ("Content-Length: 1", "x"),
-]
+type Framing = stated_size | chunked
 
-fn head_of(method: Str, link: Str, token: Str, framing: Str) -> Text {
-  "{method} {link} HTTP/1.1\r\nHost: localhost\r\nAuthorization: Bearer {token}\r\n{framing}\r\n\r\n"
+// An HTTP request, as it's sent.
+data RawRequest { head: Text, body: Text }
+
+fn raw_request(method: Str, link: Str, token: Str, body: Str, framing: Framing) -> RawRequest {
+  (header, framed) = match framing {
+    :stated_size => ("Content-Length: {body.size}", Text(body))
+    :chunked => {
+      chunk = if body.is_empty() { "" } else { "{body.size.hex(2)}\r\n{body}\r\n" }
+      ("Transfer-Encoding: chunked", "{chunk}0\r\n\r\n")
+    }
+  }
+
+  lines = [
+    "{method} {link} HTTP/1.1",
+    "Host: localhost",
+    "Content-Type: application/json",
+    "Authorization: Bearer {token}",
+    header,
+  ]
+  RawRequest { head: lines.join("\r\n") + "\r\n\r\n", body: framed }
 }
 
-// Sends the start of a request, does something else, and sends the rest a second later. Returns all
-// that came back.
-fn hold_back(start: Str, meanwhile: fn(), rest: Str) -> Text {
-  early = scenarios.write_bytes("held", start, 100ms)
+data RawReply { status: Int, body: Text }
+
+// Sends all but the end of a request, does something else, and sends the rest a second later. By
+// default it holds back just the body, so the caller has signed in by then.
+fn hold_back(request: RawRequest, meanwhile: fn(), held_bytes: Int? = none) -> RawReply {
+  whole = request.head + request.body
+  cut = whole.size - (held_bytes else request.body.size)
+  early = scenarios.write_bytes("held", whole[..cut], 100ms)
   meanwhile()
   wait(1s)
-  late = scenarios.write_bytes("held", rest, 1s)
+  late = scenarios.write_bytes("held", whole[cut..], 1s)
   scenarios.close("held")
-  early.body + late.body
+
+  received = early.body + late.body
+  (head, body) = received.cut_text("\r\n\r\n")
+  status = head.strip_prefix("HTTP/1.1 ")?.first_bytes(3).to_int() else panic("there's no reply")
+  RawReply { status, body: body else panic("the reply was cut short") }
 }
 
-test "a removed maintainer can't read a later run by holding back a body" {
-  (framing, body) = framings[each(0..framings.size)]
-  is_replaced = each(false, true)
+type Ending = revoked | replaced
+
+fn end_token(id: Int, ending: Ending) {
+  match ending {
+    :revoked => revoke_token(id)
+    :replaced => give_token(id)
+  }
+}
+
+test "a maintainer can't undo the revoking of their token by replacing it" {
   with_server(() => {
-    a = submit_with_broken_machine()
-    token = admin().post("/accounts", new_account("ann", :maintainer)).text_at("token")
-    whole = head_of("GET", "/runs?test=t", token, "Content-Length: 0")
-    expect scenarios.write_bytes("whole", whole, 1s).body.starts_with("HTTP/1.1 200")
-
-    reply = hold_back(head_of("GET", "/runs?test=t", token, framing), () => {
-      if is_replaced { give_token(4) } else { revoke_token(4) }
-      expect submit(a, "later", "fail", "t").int_at("number") == 6
-    }, body)
-
-    expect reply.starts_with("HTTP/1.1 401") and not reply.contains("machine_id")
+    token = new_token("ann", :maintainer)
+    request = raw_request("POST", "/accounts/2/token", token, `{}`, :stated_size)
+    reply = hold_back(request, () => revoke_token(2))
+    expect admin().get("/accounts").json_at("items.1.has_token") == "false"
+    expect reply.status == 401
   })
 }
 
-// Returns a whole request, whose body either has its size stated or comes as a chunk.
-fn request_of(method: Str, link: Str, token: Str, body: Str, is_chunked: Bool) -> Text {
-  if not is_chunked {
-    return head_of(method, link, token, "Content-Length: {body.size}") + body
-  }
+// Every route that writes, with who may call it and a body that it accepts.
+const writes: List<(Text, Text, Role, Text)> = [
+  ("POST", "/accounts", :maintainer, `{"name":"spare","role":"machine"}`),
+  ("POST", "/accounts/:id/token", :maintainer, `{}`),
+  ("DELETE", "/accounts/:id/token", :maintainer, `{}`),
+  ("PUT", "/capabilities", :machine, `{"cpu":["arm"]}`),
+  ("POST", "/runs", :machine, `{"test":"t","key":"a","outcome":"pass","settings":{}}`),
+]
 
-  head_of(method, link, token, "Transfer-Encoding: chunked")
-    + "{body.size.hex(2)}\r\n{body}\r\n0\r\n\r\n"
+test "no route saves anything for a token that has been revoked or replaced" {
+  set_time_limit(120s)
+  (method, pattern, role, body) = writes[each(0..writes.size)]
+  ending = each(Ending.all)
+  with_server(() => {
+    expect served_routes().filter(route => route.0 != "GET").sorted()
+      == writes.map(write => (write.0, write.1)).sorted()
+
+    (ann, bob, _) = (new_token("ann", role), new_token("bob", role), register("pi"))
+    path = pattern.replace(":id", "4")
+    before = saved_rows()
+    late = raw_request(method, path, ann, body, :stated_size)
+    expect hold_back(late, () => end_token(2, ending)).status == 401
+    expect saved_rows() == before
+
+    // The same call works for a caller who keeps their token.
+    expect hold_back(raw_request(method, path, bob, body, :stated_size), () => {}).status is 201
+      | 204
+    expect saved_rows() != before
+  })
+}
+
+test "a removed maintainer can't read a later run by holding back a body" {
+  (framing, body) = each((Framing.chunked, ""), (Framing.stated_size, "x"))
+  ending = each(Ending.all)
+  with_server(() => {
+    a = submit_with_broken_machine()
+    token = new_token("ann", :maintainer)
+    whole = raw_request("GET", "/runs?test=t", token, "", :stated_size).head
+    expect scenarios.write_bytes("whole", whole, 1s).body.starts_with("HTTP/1.1 200")
+
+    reply = hold_back(raw_request("GET", "/runs?test=t", token, body, framing), () => {
+      end_token(4, ending)
+      expect submit(a, "later", "fail", "t").int_at("number") == 6
+    })
+
+    expect reply.status == 401 and not reply.body.contains("machine_id")
+  })
 }
 
 test "a read with a body is answered while its token is good" {
@@ -1664,20 +1679,14 @@ test "no route answers a request that's still arriving when its token ends" (see
     for (method, link, role, body) in calls {
       id = if role == :maintainer { 4 } else { 5 }
       token = admin().post("/accounts/{id}/token", "").text_at("token")
-      request = request_of(method, link, token, body, is_chunked: rng.below(2) == 0)
+      request = raw_request(method, link, token, body, Framing.all[rng.below(2)])
 
       // It stops somewhere in its body, or near the end of its headers.
-      cut = request.size - 1 - rng.below(body.size + 16)
-      is_replaced = rng.below(2) == 0
-      reply = hold_back(
-        request[..cut],
-        () => if is_replaced { give_token(id) } else { revoke_token(id) },
-        request[cut..],
-      )
-
-      (head, answer) = reply.cut_text("\r\n\r\n")
-      expect head.starts_with("HTTP/1.1 401")
-      expect json.decode<Map<Text, Text>>(answer else "").keys() == ["error"]
+      held_bytes = 1 + rng.below(body.size + 16)
+      ending = Ending.all[rng.below(2)]
+      reply = hold_back(request, () => end_token(id, ending), held_bytes)
+      expect reply.status == 401
+      expect json.decode<Map<Text, Text>>(reply.body).keys() == ["error"]
     }
   })
 }
