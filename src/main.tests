@@ -7,79 +7,37 @@ import tasks
 import server/access_test { Customer }
 import server/db { Schema }
 import server/rate
-import server/scenarios {
-  Call, Reply, TestClient, anonymous, as_user, kill, served_routes, set_peer, start, wait,
-}
+import server/scenarios { Reply, TestClient, anonymous, kill, served_routes, set_peer, start, wait }
 import server/test_db
 import server/two_worlds
 import ./causes { Causes }
-import ./closest { ClosePass }
+import ./closest
 import ./queries
-import ./report { Count, Explanation, Report, TopMachine }
+import ./report { Explanation, Report }
 import ./runs { Capabilities, Outcome, Run, Settings, Value }
 import ./samples { line_of, random_runs, settings_of }
+import ./scenes/helpers/calls {
+  admin, admin_token, give_token, holder_of, new_account, new_token, register, revoke_token, submit,
+  submit_all, with_token,
+}
+import ./scenes/helpers/fixtures { submit_mixed_causes, submit_with_broken_machine }
+import ./scenes/helpers/replies {
+  SavedLinks, causes_at, closest_at, counted, expect_counts_to_match_lists,
+  expect_each_run_to_be_counted_once, expect_same_answers, expect_to_refuse, links_in, listed,
+  outline, report_at, save_links, top_of, unexplained,
+}
+import ./scenes/helpers/routes {
+  explanations, filtered_routes, links_to_every_read, readings, writes,
+}
 import ./search
 
 with scenarios
-
-const admin_token: Str = "the admin's token for tests"
 
 // The test database accepts any client, so its password is empty.
 with Keys, KeyChecks =
   FakeKeys.with_keys([("DATABASE_URL", "".bytes), ("ADMIN_TOKEN", admin_token.bytes)])
 
-fn with_server(scene: fn()) { test_db.run(main, database.Migrations.steps, scene) }
-
-fn with_token(name: Str, token: Str) -> TestClient {
-  as_user(name).with_header("authorization", "Bearer {token}")
-}
-
-fn admin() -> TestClient { with_token("admin", admin_token) }
-
-fn new_account(name: Str, role: Role) -> Text {
-  json.object().put("name", name).put("role", role).finish()
-}
-
-// Returns the new account's token.
-fn new_token(name: Str, role: Role) -> Text {
-  admin().post("/accounts", new_account(name, role)).text_at("token")
-}
-
-fn register(name: Str, role: Role = :machine) -> TestClient {
-  with_token(name, new_token(name, role))
-}
-
-// This retires a machine, or removes a maintainer.
-fn revoke_token(id: Int) {
-  expect admin().delete("/accounts/{id}/token").status() == 204
-}
-
-// This replaces the account's token, or brings it back if it had none.
-fn give_token(id: Int) {
-  expect admin().post("/accounts/{id}/token", `{}`).status() == 201
-}
-
-// `run` is a line such as "fail cpu=arm size=4096".
-fn submit(machine: TestClient, key: Str, run: Str, test_name: Str = "generic/475") -> Reply {
-  (outcome, settings) = run.cut(' ')
-  body = json.object().put("test", test_name).put("key", key).put("outcome", outcome)
-  machine.post("/runs", body.put("settings", settings_of(settings else "")).finish())
-}
-
-fn submit_all(runs: [Str]) {
-  rig = register("rig")
-  for at, run in runs { expect submit(rig, "run {at}", run).status() == 201 }
-}
-
-// The numbers of all the runs that a link lists, read two at a time.
-fn listed(link: Str) -> List<Int> {
-  var numbers = List<Int>(), after = ""
-  loop {
-    page = json.parse(admin().get("{link}&limit=2&after={after}").body)
-    for run in page.at("items").items() { numbers.push(run.at("number").int()) }
-    after = page.at("next").opt_text() else return numbers
-  }
-}
+pub fn with_server(scene: fn()) { test_db.run(main, database.Migrations.steps, scene) }
 
 // ## Accounts
 
@@ -211,12 +169,6 @@ test "of the tokens that an earlier version issued, only the one for the admin s
     expect submit(with_token("pi", "issued for pi"), "a", "pass").status() == 201
     expect listed_has_token() == [true; 4]
   })
-}
-
-// Returns a client with the token that a reply hands out.
-fn holder_of(name: Str, reply: Reply) -> TestClient {
-  expect reply.status() == 201
-  with_token(name, reply.text_at("token"))
 }
 
 test "only the admin manages other maintainers, and a removed one's machines go on working" {
@@ -389,7 +341,9 @@ data Issued {
 type Pick = Int where 0 <= it < 20
 
 type TokenChange = register(Role) | replace(Pick) | revoke(Pick)
+
 data TokenCall { token: Pick, change: TokenChange }
+
 type TokenCalls = List<TokenCall> where it.size <= 8
 
 // Every token that there has been. It believes each reply, and doesn't know who may do what.
@@ -713,24 +667,6 @@ test "tests are listed with how many runs they have" {
 
 // ## Explanations
 
-const explanations: Str = "/explanations?test=generic/475"
-
-fn report_at(link: Str) -> Report { json.decode<Report>(admin().get(link).body) }
-
-// The runs that a count's link lists, which have to be distinct, and as many as it says.
-fn counted(shown: Count) -> List<Int> {
-  numbers = listed(shown.link)
-  expect numbers.size == shown.count and Set.of(numbers).size == shown.count
-  numbers
-}
-
-fn expect_counts_to_match_lists(report: Report) {
-  for count in [report.failures, report.passes] { _ = counted(count) }
-  for shown in report.explanations {
-    for count in [shown.failures, shown.passes, shown.top_machine.failures] { _ = counted(count) }
-  }
-}
-
 test "a report ranks the combinations, with their counts" {
   with_server(() => {
     submit_all([
@@ -870,11 +806,6 @@ test "an explanation links to the closest passes, and how each differs from a fa
   })
 }
 
-fn closest_at(link: Str) -> List<(Int, Int)> {
-  passes = json.parse(admin().get(link).body).at("passes").decode<List<ClosePass>>()
-  passes.map(shown => (shown.number, shown.closest_failure))
-}
-
 test "the closest passes keep to the combination and the range that were asked for" {
   with_server(() => {
     submit_all([
@@ -908,32 +839,6 @@ test "ten explanations or closest passes are shown by default, and up to 100 can
 }
 
 // ## Filters
-
-// Registers the machines a (2), b (3) and c (4), and returns them. Their runs of the test `t` have
-// three causes of failure.
-fn submit_mixed_causes() -> Map<Text, TestClient> {
-  machines = Map.of(["a", "b", "c"], name => (Text(name), register(name)))
-  for at, (name, run) in [
-    ("a", "fail block_size=1024 compression=zstd cpu=x86"),
-    ("b", "fail block_size=1024 compression=zstd cpu=arm"),
-    ("a", "fail block_size=1024 compression=zstd cpu=x86"),
-    ("b", "fail block_size=1024 compression=zstd cpu=x86"),
-    ("b", "fail block_size=4096 compression=none cpu=arm"),
-    ("b", "fail block_size=1024 compression=none cpu=arm"),
-    ("a", "pass block_size=1024 compression=none cpu=x86"),
-    ("a", "pass block_size=4096 compression=zstd cpu=x86"),
-    ("a", "pass block_size=4096 compression=none cpu=x86"),
-    ("a", "pass block_size=1024 cpu=x86"),
-    ("a", "pass block_size=1024 compression=zstd cpu=x86"),
-    ("c", "fail block_size=4096 compression=none cpu=x86"),
-  ] {
-    expect submit(machines[name], "run {at}", run, "t").int_at("number") == at + 1
-  }
-
-  machines
-}
-
-const filtered_routes: List<Text> = ["/runs", "/explanations", "/closest-passes", "/causes"]
 
 test "runs are kept or dropped by their machine" {
   with_server(() => {
@@ -1056,10 +961,6 @@ test "a filter has to be well formed, within its limits, and about a machine" {
 
 // ## Where the failures come from
 
-fn top_of(machine: TopMachine) -> (Int, Text, List<Int>) {
-  (machine.id, machine.name, counted(machine.failures))
-}
-
 fn top_for(combination: Settings, query: Str) -> (Int, Text, List<Int>) {
   found = report_at("/explanations?test=t&{query}").explanations
   shown = found.first_where(it => it.settings == combination) else panic("it isn't reported")
@@ -1085,17 +986,6 @@ test "an explanation names the machine with the most of its failures, or the fir
 }
 
 // ## Causes
-
-fn causes_at(link: Str) -> Causes { json.decode<Causes>(admin().get(link).body) }
-
-// Each cause's settings, separation, failures and passes.
-fn outline(found: Causes) -> List<(Settings, F64, List<Int>, List<Int>)> {
-  found.causes.map(it => (it.settings, it.separation, counted(it.failures), counted(it.passes)))
-}
-
-fn unexplained(found: Causes) -> (List<Int>, List<Int>) {
-  (counted(found.unexplained.failures), counted(found.unexplained.passes))
-}
 
 test "a second cause is worked out on the runs that the first one leaves" {
   with_server(() => {
@@ -1170,31 +1060,6 @@ test "only maintainers ask for causes, and filters that keep nothing count nothi
   })
 }
 
-// Every link in a reply to one of the routes that take filters.
-fn links_in(body: Str) -> List<Text> {
-  body.split('"')
-    .filter(it => filtered_routes.any(path => it.starts_with("{path}?")))
-    .map(it => Text(it))
-}
-
-// The body that each link gave when it was first followed.
-type SavedLinks = Map<Text, Text>
-
-// Follows each link in the reply to `asked`. One that's already saved has to give the same again.
-fn save_links(edit saved: SavedLinks, asked: Str, at_least: Int) {
-  links = links_in(admin().get(asked).body)
-  expect links.size >= at_least
-  for link in links {
-    reply = admin().get(link)
-    expect reply.status() == 200
-    expect saved.get_or_insert(link, reply.body) == reply.body
-  }
-}
-
-fn expect_same_answers(saved: SavedLinks) {
-  for link, body in saved { expect admin().get(link).body == body }
-}
-
 test "every link gives what it gave before, after more runs have arrived" {
   set_time_limit(120s)
   with_server(() => {
@@ -1237,16 +1102,6 @@ test "causes that are found while runs arrive agree with their lists" {
     expect counted(found.failures)
       == listed("/runs?test=generic/475&through={found.through}&outcome=fail&without_machine=4")
   })
-}
-
-fn expect_each_run_to_be_counted_once(found: Causes) {
-  var failures = counted(found.unexplained.failures), passes = counted(found.unexplained.passes)
-  for cause in found.causes {
-    failures += counted(cause.failures)
-    passes += counted(cause.passes)
-  }
-
-  expect failures.sorted() == counted(found.failures) and passes.sorted() == counted(found.passes)
 }
 
 // ## Retired machines
@@ -1397,23 +1252,6 @@ test "a machine that an earlier version retired is left out, until it's brought 
 
 // ## Parameters that a route doesn't take
 
-// Registers the machines a (2) and b (3), and returns a. b is broken, and has been retired.
-fn submit_with_broken_machine() -> TestClient {
-  (a, b) = (register("a"), register("b"))
-  for at, run in ["fail cpu=x86", "pass cpu=x86", "pass cpu=x86", "fail cpu=arm", "fail cpu=arm"] {
-    expect submit(if at < 3 { a } else { b }, "{at}", run, "t").status() == 201
-  }
-
-  revoke_token(3)
-  a
-}
-
-fn expect_to_refuse(link: Str, parameter: Str) {
-  reply = admin().get(link)
-  expect (link, reply.status()) == (link, 400)
-  expect reply.text_at("field") == parameter
-}
-
 test "a misspelled parameter, or another route's, is refused by name" {
   with_server(() => {
     _ = submit_with_broken_machine()
@@ -1484,32 +1322,6 @@ test "an unknown parameter is refused after the caller and before the test, and 
     expect a.post("/runs?x=1", run).status() == 201
     expect admin().delete("/accounts/2/token?x=1").status() == 204
   })
-}
-
-const range_and_filters: List<Text> = [
-  "test=t", "from=1", "through=5", "machine=2", "without_machine=3", "without=1:cpu=arm",
-  "without_retired=true", "retired_as_of=0",
-]
-
-// Every route that reads, with a good value for each parameter that README gives it.
-const readings: List<(Text, List<Text>)> = [
-  ("/accounts", ["after=", "limit=1"]),
-  ("/causes", range_and_filters + ["min_failures=1"]),
-  ("/closest-passes", range_and_filters + ["setting=cpu=arm", "limit=1"]),
-  ("/experiments", ["first=cpu=arm", "second=cpu=x86"]),
-  ("/explanations", range_and_filters + ["limit=1"]),
-  ("/runs", range_and_filters + ["setting=cpu=arm", "outcome=fail", "after=", "limit=1"]),
-  ("/tests", ["after=", "limit=1"]),
-]
-
-// A link to each of those routes that has all of its parameters. No route is left out.
-fn links_to_every_read() -> List<Text> {
-  expect served_routes()
-      .filter(route => route.0 == "GET" and route.1 != "/healthz")
-      .map(route => route.1)
-      .sorted()
-    == readings.map(reading => reading.0)
-  readings.map(((path, params)) => "{path}?{params.join("&")}")
 }
 
 test "a read takes its own parameters, and no other route's" {
@@ -1606,15 +1418,6 @@ test "a maintainer can't undo the revoking of their token by replacing it" {
     expect reply.status == 401
   })
 }
-
-// Every route that writes, with who may call it and a body that it accepts.
-const writes: List<(Text, Text, Role, Text)> = [
-  ("POST", "/accounts", :maintainer, `{"name":"spare","role":"machine"}`),
-  ("POST", "/accounts/:id/token", :maintainer, `{}`),
-  ("DELETE", "/accounts/:id/token", :maintainer, `{}`),
-  ("PUT", "/capabilities", :machine, `{"cpu":["arm"]}`),
-  ("POST", "/runs", :machine, `{"test":"t","key":"a","outcome":"pass","settings":{}}`),
-]
 
 test "no route saves anything for a token that has been revoked or replaced" {
   set_time_limit(120s)

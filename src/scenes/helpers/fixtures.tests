@@ -1,0 +1,38 @@
+// Histories that several scenes start from.
+import server/scenarios { TestClient }
+import ./calls { register, revoke_token, submit }
+
+// Registers the machines a (2), b (3) and c (4), and returns them. Their runs of the test `t` have
+// three causes of failure.
+pub fn submit_mixed_causes() -> Map<Text, TestClient> {
+  machines = Map.of(["a", "b", "c"], name => (Text(name), register(name)))
+  for at, (name, run) in [
+    ("a", "fail block_size=1024 compression=zstd cpu=x86"),
+    ("b", "fail block_size=1024 compression=zstd cpu=arm"),
+    ("a", "fail block_size=1024 compression=zstd cpu=x86"),
+    ("b", "fail block_size=1024 compression=zstd cpu=x86"),
+    ("b", "fail block_size=4096 compression=none cpu=arm"),
+    ("b", "fail block_size=1024 compression=none cpu=arm"),
+    ("a", "pass block_size=1024 compression=none cpu=x86"),
+    ("a", "pass block_size=4096 compression=zstd cpu=x86"),
+    ("a", "pass block_size=4096 compression=none cpu=x86"),
+    ("a", "pass block_size=1024 cpu=x86"),
+    ("a", "pass block_size=1024 compression=zstd cpu=x86"),
+    ("c", "fail block_size=4096 compression=none cpu=x86"),
+  ] {
+    expect submit(machines[name], "run {at}", run, "t").int_at("number") == at + 1
+  }
+
+  machines
+}
+
+// Registers the machines a (2) and b (3), and returns a. b is broken, and has been retired.
+pub fn submit_with_broken_machine() -> TestClient {
+  (a, b) = (register("a"), register("b"))
+  for at, run in ["fail cpu=x86", "pass cpu=x86", "pass cpu=x86", "fail cpu=arm", "fail cpu=arm"] {
+    expect submit(if at < 3 { a } else { b }, "{at}", run, "t").status() == 201
+  }
+
+  revoke_token(3)
+  a
+}
