@@ -2,9 +2,8 @@
 import json
 import server/scenarios { Reply, TestClient, as_user }
 import ../../access { Role }
+import ../../main { admin_token }
 import ../../samples { settings_of }
-
-pub const admin_token: Str = "the admin's token for tests"
 
 pub fn with_token(name: Str, token: Str) -> TestClient {
   as_user(name).with_header("authorization", "Bearer {token}")

@@ -1,5 +1,6 @@
-// Reads replies, and follows the links in them.
+// Reads what the server answered or saved, and follows the links in its replies.
 import json
+import server/test_db
 import ../../causes { Causes }
 import ../../closest { ClosePass }
 import ../../report { Count, Report, TopMachine }
@@ -92,4 +93,13 @@ pub fn save_links(edit saved: SavedLinks, asked: Str, at_least: Int) {
 
 pub fn expect_same_answers(saved: SavedLinks) {
   for link, body in saved { expect admin().get(link).body == body }
+}
+
+// What the routes that write can change, apart from the token of account 2.
+pub fn saved_rows() -> List<List<Text?>> {
+  test_db.rows(
+    "select capabilities, case when id <> 2 then token_hash::text end from account order by id"
+  )
+    + test_db.rows("select name from test")
+    + test_db.rows("select key from run")
 }
