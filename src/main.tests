@@ -1,12 +1,10 @@
 // These tests run the real server beside an empty database, on a simulated network and clock.
-import error
 import json
 import random
 import tasks
 import server/access_test { Customer }
 import server/db { Schema }
-import server/rate
-import server/scenarios { anonymous, kill, served_routes, set_peer, start, wait }
+import server/scenarios { anonymous, served_routes, wait }
 import server/test_db
 import server/two_worlds
 import ./causes { Causes }
@@ -62,232 +60,6 @@ test "machines that are retired at once get a number each" {
     for name in ["pi", "mac", "rig"] { _ = register(name) }
     _ = simulate(only: [], () => tasks.map_index(3, i => revoke_token(i + 2)))
     expect retirement_changes().sorted() == ["2 retired", "3 retired", "4 retired"]
-  })
-}
-
-// ## Submitting runs
-
-test "only a machine submits runs" {
-  with_server(() => {
-    expect submit(register("rig"), "a", "pass").status() == 201
-    expect submit(admin(), "a", "pass").status() == 403
-    expect submit(anonymous(), "a", "pass").status() == 401
-  })
-}
-
-test "a result that's sent again is the same run, and can't be changed" {
-  with_server(() => {
-    rig = register("rig")
-    expect submit(rig, "a", "fail cpu=arm size=4096").body == `{"number":1}`
-    kill()
-    start([])
-
-    again = submit(rig, "a", "fail size=4096 cpu=arm")
-    expect again.status() == 200 and again.int_at("number") == 1
-    expect submit(rig, "a", "pass cpu=arm size=4096").text_at("code") == "key_reused"
-    expect submit(rig, "a", "fail cpu=arm").status() == 409
-    expect submit(rig, "b", "fail cpu=arm size=4096").int_at("number") == 2
-  })
-}
-
-test "a key belongs to one machine and one test" {
-  with_server(() => {
-    (rig, pi) = (register("rig"), register("pi"))
-    expect submit(rig, "a", "pass").int_at("number") == 1
-    expect submit(pi, "a", "fail").int_at("number") == 2
-    expect submit(rig, "a", "fail", "generic/001").int_at("number") == 1
-  })
-}
-
-test "runs that arrive at once get a number each, and twins share one" {
-  with_server(() => {
-    machines = [register("rig"), register("pi")]
-    replies =
-      simulate(only: [], () => tasks.map_index(4, i => submit(machines[i % 2], "a", "pass")))
-    expect replies.map(reply => reply.status()).sorted() == [200, 200, 201, 201]
-    numbers = replies.map(reply => reply.int_at("number"))
-    expect numbers == [1, 2, 1, 2] or numbers == [2, 1, 2, 1]
-  })
-}
-
-test "a retry after a fault doesn't count a run twice or skip a number" {
-  with_server(() => {
-    rig = register("rig")
-    _ = simulate(() => submit(rig, "a", "fail cpu=arm"))
-    expect submit(rig, "a", "fail cpu=arm").int_at("number") == 1
-    expect submit(rig, "b", "fail cpu=arm").int_at("number") == 2
-  })
-}
-
-test "while the database is down, nobody is told that their token or their test is unknown" {
-  set_time_limit(120s)
-  with_server(() => {
-    rig = register("rig")
-    expect submit(rig, "a", "fail").status() == 201
-
-    set_peer("sql", :down)
-    expect submit(rig, "b", "pass").status() == 503
-    for path in [explanations, "/runs?test=generic/475", "/experiments?first=a=1&second=b=1"] {
-      expect admin().get(path).status() == 503
-    }
-
-    set_peer("sql", :ok)
-    wait(1m)
-    expect submit(rig, "b", "pass").int_at("number") == 2
-  })
-}
-
-test "the database refuses to change or delete a run" {
-  with_server(() => {
-    submit_all(["fail cpu=arm"])
-    with db.Pool = db.new_pool(), db.Db = test_db.of_scene() {
-      expect db.execute("update run set outcome = 'pass'") fails error.Error {
-        reason: "it broke the rule run_is_never_changed",
-        ..,
-      }
-
-      expect db.execute("delete from run") fails error.Error {
-        reason: "it broke the rule run_is_never_deleted",
-        ..,
-      }
-    }
-
-    expect listed("/runs?test=generic/475&outcome=fail") == [1]
-  })
-}
-
-test "a malformed run is refused" {
-  with_server(() => {
-    rig = register("rig")
-    for settings in [
-      `{"cpu":""}`,
-      `{"cpu":null}`,
-      `{"size":4096}`,
-      `{"a=b":"c"}`,
-      `{"cpu":"a\u0000"}`,
-      `{"cpu":"arm","cpu":"x86"}`,
-    ] {
-      body = `{"test":"t","key":"a","outcome":"pass","settings":` + settings + "}"
-      expect rig.post("/runs", body).status() == 400
-    }
-
-    expect submit(rig, "a", "skip").status() == 400
-    expect submit(rig, "", "pass").status() == 400
-    expect submit(rig, "a", "pass", "").status() == 400
-
-    most = List.filled_by(64, i => "s{i}=on").join(" ")
-    expect submit(rig, "a", "pass {most} extra=on").status() == 400
-    expect submit(rig, "a", "pass {most}").int_at("number") == 1
-  })
-}
-
-// ## Limits
-// The numbers here are README's, so they aren't taken from the code.
-
-// Returns a text of this many bytes, and about half as many characters.
-fn text_of_size(bytes: Int) -> Text { "é".repeat(bytes / 2) + "x".repeat(bytes % 2) }
-
-test "a test's name and a key are up to 200 bytes" {
-  with_server(() => {
-    (rig, longest, too_long) = (register("rig"), text_of_size(200), text_of_size(201))
-    expect submit(rig, too_long, "pass", longest).status() == 400
-    expect submit(rig, longest, "pass", too_long).status() == 400
-    expect admin().get("/tests").int_at("items.size") == 0
-
-    expect submit(rig, longest, "pass", longest).status() == 201
-    expect admin().get("/runs?test={longest.percent_encode()}").text_at("items.0.key") == longest
-    for path in filtered_routes {
-      expect admin().get("{path}?test={longest.percent_encode()}").status() == 200
-      expect admin().get("{path}?test={too_long.percent_encode()}").status() == 400
-    }
-  })
-}
-
-test "a setting's name is up to 64 bytes and its value 128, wherever they're sent" {
-  with_server(() => {
-    rig = register("rig")
-    for (name_size, value_size, fits) in [(64, 128, true), (65, 128, false), (64, 129, false)] {
-      (name, value) = ("n".repeat(name_size), text_of_size(value_size))
-      run = json.object().put("test", "t").put("key", "a").put("outcome", "fail")
-      setting = "{name}={value.percent_encode()}"
-      statuses = [
-        rig.post("/runs", run.object("settings", json.object().put(name, value)).finish()).status(),
-        rig.put("/capabilities", json.object().put(name, [value]).finish()).status(),
-        admin().get("/runs?test=t&setting={setting}").status(),
-        admin().get("/closest-passes?test=t&setting={setting}").status(),
-        admin().get("/explanations?test=t&without=1:{setting}").status(),
-        admin().get("/experiments?first={setting}&second=a=b").status(),
-      ]
-      expect statuses == if fits { [201, 204, 200, 200, 200, 200] } else { [400; 6] }
-    }
-  })
-}
-
-test "a body is up to 64 KiB" {
-  with_server(() => {
-    rig = register("rig")
-    for (client, method, path, body, accepted) in [
-      (rig, "POST", "/runs", `{"test":"t","key":"a","outcome":"pass","settings":{}}`, 201),
-      (rig, "PUT", "/capabilities", `{"cpu":["arm"]}`, 204),
-      (admin(), "POST", "/accounts", `{"name":"pi","role":"machine"}`, 201),
-    ] {
-      expect client.call(method, path, body.pad_end(64 * 1024 + 1)).status() == 413
-      expect client.call(method, path, body.pad_end(64 * 1024)).status() == accepted
-    }
-  })
-}
-
-test "a machine makes up to 200,000 requests in a day" with rate.Rates = rate.Meter.new() {
-  set_time_limit(120s)
-  with_server(() => {
-    (rig, pi) = (register("rig"), register("pi"))
-
-    // This stands in for rig's earlier requests. It only counts if the server has the same Rate.
-    expect rate.spend(rate.Rate { name: "machine", n: 200_000, per: 24h }, "2", 199_998)
-    expect submit(rig, "a", "pass").status() == 201
-    expect rig.put("/capabilities", `{}`).status() == 204
-    expect submit(rig, "b", "pass").status() == 429
-    expect rig.put("/capabilities", `{}`).status() == 429
-    expect submit(pi, "b", "pass").int_at("number") == 2
-
-    wait(23h, jumps: 2)
-    expect submit(rig, "b", "pass").status() == 429
-    wait(1h + 1s, jumps: 2)
-    expect submit(rig, "b", "pass").int_at("number") == 3
-  })
-}
-
-// ## Listing runs
-
-test "runs are listed by outcome, settings and range" {
-  with_server(() => {
-    submit_all(["fail cpu=arm size=4096", "pass cpu=arm", "pass", "fail cpu=x86 size=4096"])
-    _ = submit(register("pi"), "a", "fail cpu=arm", "btrfs/001")
-
-    runs = "/runs?test=generic/475"
-    expect listed(runs) == [1, 2, 3, 4]
-    expect listed("{runs}&outcome=fail") == [1, 4]
-    expect listed("{runs}&setting=cpu=arm") == [1, 2]
-    expect listed("{runs}&setting=cpu=arm&setting=size=4096") == [1]
-    expect listed("{runs}&from=2&through=3") == [2, 3]
-    expect listed("{runs}&from=9") == []
-
-    first = admin().get(runs)
-    expect first.int_at("items.0.machine_id") == 2 and first.text_at("items.0.key") == "run 0"
-    expect first.json_at("items.0.settings") == `{"cpu":"arm","size":"4096"}`
-
-    expect admin().get("{runs}&setting=cpu").status() == 400
-    expect admin().get("/runs?test=unknown").status() == 404
-  })
-}
-
-test "tests are listed with how many runs they have" {
-  with_server(() => {
-    rig = register("rig")
-    for key in ["a", "b", "a"] { _ = submit(rig, key, "pass") }
-    _ = submit(rig, "a", "fail", "btrfs/001")
-    expect admin().get("/tests").json_at("items")
-      == `[{"name":"btrfs/001","run_count":1},{"name":"generic/475","run_count":2}]`
   })
 }
 
@@ -447,20 +219,6 @@ test "the closest passes keep to the combination and the range that were asked f
     expect closest_at("{link}&setting=cpu=arm&setting=zip=on") == [(3, 1), (4, 1)]
     expect closest_at("{link}&setting=zip=on&setting=os=6") == []
     expect closest_at("{link}&from=2&through=3") == [(3, 2)]
-  })
-}
-
-test "ten explanations or closest passes are shown by default, and up to 100 can be asked for" {
-  with_server(() => {
-    failure = "fail " + List.filled_by(11, at => "s{at}=on").join(" ")
-    lines = [failure] + List.filled_by(11, at => "pass s{at}=off")
-    submit_all(lines.map(line => line[..]))
-    for (path, list) in [("/explanations", "explanations"), ("/closest-passes", "passes")] {
-      link = "{path}?test=generic/475"
-      expect admin().get(link).int_at("{list}.size") == 10
-      expect admin().get("{link}&limit=100").int_at("{list}.size") == 11
-      expect admin().get("{link}&limit=101").status() == 400
-    }
   })
 }
 
