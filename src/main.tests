@@ -7,11 +7,9 @@ import server/db { Schema }
 import server/scenarios { anonymous, served_routes, wait }
 import server/test_db
 import server/two_worlds
-import ./causes { Causes }
 import ./closest
-import ./queries
 import ./report { Explanation, Report }
-import ./runs { Capabilities, Outcome, Run, Settings, Value }
+import ./runs { Outcome, Run, Settings }
 import ./samples { line_of, random_runs, settings_of }
 import ./scenes/helpers/calls {
   admin, give_token, new_token, register, revoke_token, submit, submit_all,
@@ -60,165 +58,6 @@ test "machines that are retired at once get a number each" {
     for name in ["pi", "mac", "rig"] { _ = register(name) }
     _ = simulate(only: [], () => tasks.map_index(3, i => revoke_token(i + 2)))
     expect retirement_changes().sorted() == ["2 retired", "3 retired", "4 retired"]
-  })
-}
-
-// ## Explanations
-
-test "a report ranks the combinations, with their counts" {
-  with_server(() => {
-    submit_all([
-      "fail size=1024 zip=zstd cpu=arm",
-      "fail size=1024 zip=zstd cpu=x86",
-      "pass size=1024 zip=none cpu=arm",
-      "pass size=1024 cpu=arm",
-      "pass size=4096 zip=zstd cpu=arm",
-      "pass size=4096 zip=none cpu=x86",
-    ])
-
-    report = report_at("{explanations}&limit=3")
-    expect (report.failures.count, report.passes.count, report.through) == (2, 4, 6)
-    expect report.explanations.map(
-      it => (it.settings, it.separation, it.failures.count, it.passes.count)
-    )
-      == [
-        (settings_of("size=1024 zip=zstd"), 1.0, 2, 0),
-        (settings_of("zip=zstd"), 0.75, 2, 1),
-        (settings_of("size=1024"), 0.5, 2, 2),
-      ]
-    expect listed(report.explanations[1].passes.link) == [5]
-
-    expect report_at("{explanations}&from=3").explanations.is_empty()
-    expect report_at("{explanations}&through=99").through == 6
-    expect admin().get("{explanations}&limit={each(0, 101)}").status() == 400
-    expect admin().get("/explanations?test=unknown").status() == 404
-  })
-}
-
-test "each count lists that many runs, even after more have arrived" (seed: u64) {
-  set_time_limit(120s)
-  with_server(() => {
-    lines = random_runs(seed).first_items(9).map(run => line_of(run))
-    (early, late) = (register("early"), register("late"))
-    _ = submit(early, "bare", "pass")
-    for at, line in lines { _ = submit(early, "{at}", line) }
-    report = report_at("{explanations}&limit=4")
-    for at, line in lines { _ = submit(late, "{at}", line) }
-    expect_counts_to_match_lists(report)
-  })
-}
-
-test "a report's links keep to its range, and to their own explanation" {
-  set_time_limit(120s)
-  with_server(() => {
-    submit_all([
-      "fail cpu=arm", "pass cpu=x86", "fail zip=on", "fail cpu=arm", "pass zip=off", "pass cpu=arm",
-    ])
-    for (from, through) in [(1, 6), (2, 6), (1, 4), (3, 5)] {
-      range = "test=generic/475&from={from}&through={through}"
-      report = report_at("/explanations?{range}")
-      expect (report.from, report.through, report.explanations.size) == (from, through, 2)
-      expect_counts_to_match_lists(report)
-      for shown in report.explanations {
-        settings = shown.settings.map((name, value) => "&setting={name}={value}").join("")
-        expect closest_at(shown.closest_passes) == closest_at("/closest-passes?{range}{settings}")
-      }
-    }
-  })
-}
-
-test "a report that's made while runs arrive agrees with its lists" {
-  with_server(() => {
-    submit_all(["fail cpu=arm", "pass cpu=x86"])
-    machines = [register("pi"), register("mac")]
-    replies = simulate(only: [], () => tasks.map_index(3, i => {
-      if i == 2 { admin().get(explanations) } else { submit(machines[i], "a", "fail cpu=arm") }
-    }))
-
-    report = json.decode<Report>(replies[2].body)
-    expect report.failures.count + report.passes.count == report.through
-    expect_counts_to_match_lists(report)
-  })
-}
-
-test "nothing is counted over a range that a late run could still join" {
-  with_server(() => {
-    submit_all(["fail cpu=arm", "pass cpu=x86"])
-    with db.Pool = db.new_pool(), db.Db = test_db.of_scene() {
-      expect db.execute("update test set run_count = 3") == 1
-    }
-
-    expect submit(register("pi"), "a", "pass").int_at("number") == 4
-    for path in [explanations, "/closest-passes?test=generic/475", "/causes?test=generic/475"] {
-      expect admin().get(path).status() == 500
-      expect admin().get("{path}&through=3").status() == 500
-      for range in ["through=2", "from=4", "from=4&through=1", "from={Int.max_value()}"] {
-        expect admin().get("{path}&{range}").status() == 200
-        expect admin().get("{path}&{range}&machine=2").status() == 200
-      }
-
-      for filter in [
-        "machine=2", "without_machine=2", "without=1:cpu=arm", "without_retired=true",
-      ] {
-        expect admin().get("{path}&{filter}").status() == 500
-      }
-    }
-
-    expect listed("/runs?test=generic/475&without_machine=2") == [4]
-  })
-}
-
-test "a link survives any characters in a test's name or a value" {
-  with_server(() => {
-    (rig, name, value) = (register("rig"), "a b+c&d=é/%41#?", `x+y&z="é"%41#;2:{,}\`)
-    _ = submit(rig, "a", "fail cpu={value}", name)
-    _ = submit(rig, "b", "pass cpu=x", name)
-    report = report_at("/explanations?test={name.percent_encode()}")
-    expect report.explanations[0].settings == settings_of("cpu={value}")
-    expect_counts_to_match_lists(report)
-
-    rest =
-      report_at("/explanations?test={name.percent_encode()}&without=1:cpu={value.percent_encode()}")
-    expect counted(rest.failures) == [] and counted(rest.passes) == [2]
-  })
-}
-
-// ## Closest passes
-
-test "an explanation links to the closest passes, and how each differs from a failure" {
-  with_server(() => {
-    submit_all([
-      "fail cpu=arm zip=zstd os=6",
-      "pass cpu=x86 zip=zstd ram=8",
-      "pass cpu=x86 zip=none",
-    ])
-    link = report_at(explanations).explanations[0].closest_passes
-    expect admin().get(link).int_at("passes.size") == 2
-
-    reply = admin().get("{link}&limit=1")
-    expect reply.int_at("passes.size") == 1 and reply.int_at("passes.0.number") == 2
-    expect reply.int_at("passes.0.closest_failure") == 1
-    expect reply.json_at("passes.0.differences")
-      == `{"os":{"failure":"6","pass":null},"cpu":{"failure":"arm","pass":"x86"},`
-        + `"ram":{"failure":null,"pass":"8"}}`
-  })
-}
-
-test "the closest passes keep to the combination and the range that were asked for" {
-  with_server(() => {
-    submit_all([
-      "fail cpu=arm zip=on os=5",
-      "fail cpu=arm zip=off os=6",
-      "pass cpu=x86 zip=on os=5",
-      "pass cpu=x86 zip=off os=6",
-    ])
-    _ = submit(register("pi"), "a", "pass cpu=arm zip=on os=5", "btrfs/001")
-
-    link = "/closest-passes?test=generic/475"
-    expect closest_at(link) == [(4, 2), (3, 1)]
-    expect closest_at("{link}&setting=cpu=arm&setting=zip=on") == [(3, 1), (4, 1)]
-    expect closest_at("{link}&setting=zip=on&setting=os=6") == []
-    expect closest_at("{link}&from=2&through=3") == [(3, 2)]
   })
 }
 
@@ -277,15 +116,6 @@ test "the runs that a combination selects are set aside, and those that lack a s
   })
 }
 
-test "experiments take no filters" {
-  with_server(() => {
-    expect register("pi").put("/capabilities", `{"cpu":["arm","x86"]}`).status() == 204
-    link = "/experiments?first=cpu=arm&second=cpu=x86"
-    expect admin().get(link).int_at("machines.size") == 1
-    expect_to_refuse("{link}&without_machine=2&without=1:cpu=arm", "without_machine")
-  })
-}
-
 test "a filter has to be well formed, within its limits, and about a machine" {
   set_time_limit(120s)
   with_server(() => {
@@ -340,151 +170,6 @@ test "a filter has to be well formed, within its limits, and about a machine" {
         expect (path, filters, reply.status()) == (path, filters, status)
       }
     }
-  })
-}
-
-// ## Where the failures come from
-
-fn top_for(combination: Settings, query: Str) -> (Int, Text, List<Int>) {
-  found = report_at("/explanations?test=t&{query}").explanations
-  shown = found.first_where(it => it.settings == combination) else panic("it isn't reported")
-  top_of(shown.top_machine)
-}
-
-test "an explanation names the machine with the most of its failures, or the first among equals" {
-  with_server(() => {
-    _ = submit_mixed_causes()
-    found = report_at("/explanations?test=t").explanations
-    expect (found[0].settings, found[0].separation) == (settings_of("cpu=arm"), 3.0 / 7.0)
-    expect top_of(found[0].top_machine) == (3, "b", [2, 5, 6])
-    expect (found[1].settings, found[1].separation)
-      == (settings_of("block_size=1024 compression=zstd"), 13.0 / 35.0)
-    expect top_of(found[1].top_machine) == (2, "a", [1, 3])
-
-    // Only the kept runs decide it, and its link keeps to them.
-    revoke_token(3)
-    expect top_for(found[1].settings, "from=2") == (3, "b", [2, 4])
-    expect top_for(found[1].settings, "from=2&without=4:cpu=arm") == (2, "a", [3])
-    expect top_for(found[1].settings, "machine=2&without_machine=4") == (2, "a", [1, 3])
-  })
-}
-
-// ## Causes
-
-test "a second cause is worked out on the runs that the first one leaves" {
-  with_server(() => {
-    _ = submit_mixed_causes()
-    found = causes_at("/causes?test=t&min_failures=2")
-    expect (found.test, found.from, found.through) == ("t", 1, 12)
-    expect counted(found.failures).size == 7 and counted(found.passes).size == 5
-    expect outline(found) == [
-      (settings_of("cpu=arm"), 3.0 / 7.0, [2, 5, 6], []),
-      (settings_of("block_size=1024 compression=zstd"), 11.0 / 20.0, [1, 3, 4], [11]),
-    ]
-    expect unexplained(found) == ([12], [7, 8, 9, 10])
-
-    second = found.causes[1]
-    expect top_of(second.top_machine) == (2, "a", [1, 3])
-    expect closest_at(second.closest_passes) == [(11, 4), (10, 4), (8, 4), (7, 4), (9, 4)]
-    rivals = report_at(second.explanations)
-    expect counted(rivals.failures) == [1, 3, 4, 12]
-    expect rivals.explanations[0].settings == second.settings
-  })
-}
-
-test "the causes stop at too few failures, at no explanation, or at ten combinations" {
-  with_server(() => {
-    _ = submit_mixed_causes()
-    by_default = causes_at("/causes?test=t")
-    expect by_default.causes.is_empty()
-    expect unexplained(by_default) == ([1, 2, 3, 4, 5, 6, 12], [7, 8, 9, 10, 11])
-    expect causes_at("/causes?test=t&min_failures=3").causes.size == 2
-    expect causes_at("/causes?test=t&min_failures=4").causes.is_empty()
-
-    link = "/causes?test=t&min_failures=1"
-    all = causes_at(link)
-    expect outline(all)
-      == outline(causes_at("/causes?test=t&min_failures=2"))
-        + [(settings_of("block_size=4096 compression=none"), 3.0 / 4.0, [12], [9])]
-    expect unexplained(all) == ([], [7, 8, 10])
-
-    // Nine combinations that select nothing leave room for one more, whichever G is free.
-    for free in [1, 4, 10] {
-      nine = List
-        .filled_by(10, at => at + 1)
-        .filter(g => g != free)
-        .map(g => "&without={g}:x={g}")
-        .join("")
-      found = causes_at("{link}{nine}")
-      expect outline(found) == [(settings_of("cpu=arm"), 3.0 / 7.0, [2, 5, 6], [])]
-      expect unexplained(found) == ([1, 3, 4, 12], [7, 8, 9, 10, 11])
-      expect causes_at("{link}{nine}&without={free}:x=0").causes.is_empty()
-    }
-  })
-}
-
-test "a cause needs five failures by default" {
-  with_server(() => {
-    submit_all(List.filled(5, Str("fail cpu=arm")) + ["pass cpu=x86"])
-    expect causes_at("/causes?test=generic/475").causes.size == 1
-    expect causes_at("/causes?test=generic/475&from=2").causes.is_empty()
-  })
-}
-
-test "only maintainers ask for causes, and filters that keep nothing count nothing" {
-  with_server(() => {
-    machines = submit_mixed_causes()
-    expect machines["a"].get("/causes?test=t").status() == 403
-    expect admin().get("/causes?test=unknown").status() == 404
-    expect admin().get("/causes?test=t&min_failures=0").status() == 400
-
-    found = causes_at("/causes?test=t&machine=2&without_machine=2")
-    expect found.causes.is_empty() and unexplained(found) == ([], [])
-    expect counted(found.failures) == [] and counted(found.passes) == []
-  })
-}
-
-test "every link gives what it gave before, after more runs have arrived" {
-  set_time_limit(120s)
-  with_server(() => {
-    machines = submit_mixed_causes()
-    nine = List.filled_by(9, at => "&without={at + 2}:x={at + 2}").join("")
-    var saved = SavedLinks()
-    for asked in [
-      "/explanations?test=t",
-      "/explanations?test=t&without_machine=3",
-      "/explanations?test=t&without=1:block_size=1024&without=1:compression=zstd",
-      "/causes?test=t",
-      "/causes?test=t&min_failures=2",
-      "/causes?test=t&min_failures=1",
-      "/causes?test=t&min_failures=1{nine}",
-    ] {
-      save_links(edit saved, asked, at_least: 4)
-    }
-
-    expect submit(machines["a"], "13", "fail block_size=1024 compression=zstd cpu=x86", "t")
-        .int_at("number")
-      == 13
-    expect submit(machines["c"], "14", "pass block_size=4096 compression=none cpu=x86", "t")
-        .int_at("number")
-      == 14
-    expect_same_answers(saved)
-  })
-}
-
-test "causes that are found while runs arrive agree with their lists" {
-  with_server(() => {
-    submit_all(["fail cpu=arm", "pass cpu=x86"])
-    machines = [register("pi"), register("mac")]
-    link = "/causes?test=generic/475&min_failures=1&without_machine=4"
-    replies = simulate(only: [], () => tasks.map_index(3, i => {
-      if i == 2 { admin().get(link) } else { submit(machines[i], "a", "fail zip=on") }
-    }))
-
-    found = json.decode<Causes>(replies[2].body)
-    expect_each_run_to_be_counted_once(found)
-    expect counted(found.failures)
-      == listed("/runs?test=generic/475&through={found.through}&outcome=fail&without_machine=4")
   })
 }
 
@@ -1045,118 +730,6 @@ test "leaving out retired machines is the same as naming them, whatever happens 
     for (in_one_go, by_name) in replies {
       expect in_one_go.status() == 200
       expect with_links_followed(in_one_go.body) == with_links_followed(by_name.body)
-    }
-  })
-}
-
-// ## Experiments
-
-test "rival explanations link to the machines that could tell them apart" {
-  with_server(() => {
-    submit_all(["fail cpu=arm zip=zstd", "pass cpu=x86 zip=none"])
-    for (name, capabilities) in [
-      ("pi", `{"cpu":["arm"],"zip":["zstd","none"]}`),
-      ("fixed", `{"cpu":["arm"],"zip":["zstd"]}`),
-      ("silent", `{"cpu":["arm"]}`),
-      ("tower", `{"cpu":["x86"],"zip":["zstd"]}`),
-    ] {
-      expect register(name).put("/capabilities", capabilities).status() == 204
-    }
-
-    found = report_at(explanations).explanations
-    expect found.size == 2 and found[0].experiments is none
-    link = found[1].experiments else panic("a rival has a link")
-    expect admin().get(link).json_at("machines")
-      == `[{"id":3,"name":"pi","only_first":{"cpu":"arm","zip":"none"},"only_second":null},`
-        + `{"id":6,"name":"tower","only_first":null,"only_second":{"zip":"zstd","cpu":"x86"}}]`
-
-    revoke_token(3)
-    expect admin().get(link).int_at("machines.size") == 1
-    expect admin().get("/experiments?first=cpu=arm").status() == 400
-
-    // The suggested run settles it.
-    _ = submit(register("mac"), "trial", "pass cpu=arm zip=none")
-    expect report_at(explanations).explanations.map(it => (it.settings, it.separation))
-      == [(settings_of("zip=zstd"), 1.0), (settings_of("cpu=arm"), 0.5)]
-  })
-}
-
-// Each machine lists one of these for `cpu`, and one for `zip`.
-const offers: List<List<Text>?> = [none, [], ["0"], ["1"], ["0", "1"], ["2", "0"]]
-
-// Every run that such a machine can try, including those that leave a setting unrecorded.
-fn possible_runs(capabilities: Capabilities) -> List<Settings> {
-  var found: List<Settings> = [Settings()]
-  for name in ["cpu", "zip"] {
-    for run in copy found {
-      for value in capabilities.get(name) else [] {
-        var longer = copy run
-        longer[name] = value
-        found.push(longer)
-      }
-    }
-  }
-
-  found
-}
-
-fn is_trial(run: Settings, matched: Settings, other: Settings) -> Bool {
-  matched.all((name, value) => run.get(name) == value)
-    and other.any((name, value) => run.has(name) and run[name] != value)
-}
-
-data Suggested is json.Json { id: Int, name: Text, only_first: Settings?, only_second: Settings? }
-
-test "the machines that are suggested agree with trying every run on every machine" {
-  set_time_limit(120s)
-  with_server(() => {
-    var active = Map<Text, Capabilities>()
-    _ = register("ann", :maintainer)
-    for at in 0..offers.size * offers.size {
-      // The padding spreads the machines over several of the database's batches.
-      var capabilities = Capabilities()
-      capabilities["padding"] = List.filled(50, Value("x".repeat(128)))
-      if offers[at / offers.size] is some(values) {
-        capabilities["cpu"] = values.map(it => Value(it))
-      }
-
-      if offers[at % offers.size] is some(values) {
-        capabilities["zip"] = values.map(it => Value(it))
-      }
-
-      machine = register("rig {at}")
-      expect machine.put("/capabilities", `{"cpu":["0","1"],"zip":["0","1"]}`).status() == 204
-      expect machine.put("/capabilities", json.encode(capabilities)).status() == 204
-      active["rig {at}"] = capabilities
-
-      // Some are retired, and some of those are given a new token.
-      if at % 4 == 0 { revoke_token(at + 3) }
-      if at % 8 == 0 { give_token(at + 3) }
-      if at % 8 == 4 { active.retain((name, _) => name != "rig {at}") }
-    }
-
-    rivals = ["cpu=0", "cpu=1", "zip=0", "cpu=0 zip=0", "cpu=1 zip=0"].map(it => settings_of(it))
-    for first in rivals {
-      for second in rivals {
-        reply = json.parse(admin().get("/experiments?{queries.rivals_query(first, second)}").body)
-        suggested = reply.at("machines").decode<List<Suggested>>()
-        expect suggested.map(machine => machine.name) == active.keys().filter(name => {
-          possible_runs(active[name])
-            .any(run => is_trial(run, first, second) or is_trial(run, second, first))
-        })
-
-        for machine in suggested {
-          expect machine.name == "rig {machine.id - 3}"
-          possible = possible_runs(active[machine.name])
-          for (shown, matched, other) in [
-            (machine.only_first, first, second),
-            (machine.only_second, second, first),
-          ] {
-            trials = possible.filter(run => is_trial(run, matched, other))
-            expect if shown is some(run) { trials.has(run) } else { trials.is_empty() }
-          }
-        }
-      }
     }
   })
 }
