@@ -1,6 +1,7 @@
 // Histories that several scenes start from.
+import random
 import server/scenarios { TestClient }
-import ./calls { register, revoke_token, submit }
+import ./calls { give_token, register, revoke_token, submit }
 
 // Registers the machines a (2), b (3) and c (4), and returns them. Their runs of the test `t` have
 // three causes of failure.
@@ -35,4 +36,18 @@ pub fn submit_with_broken_machine() -> TestClient {
 
   revoke_token(3)
   a
+}
+
+// Revokes or replaces some tokens of the machines 2 to 4, and keeps track of which have none.
+pub fn change_tokens(edit retired: Set<Int>, edit rng: random.Rng) {
+  for _ in 0..rng.below(6) {
+    id = 2 + rng.below(3)
+    if rng.below(2) == 0 {
+      revoke_token(id)
+      retired.add(id)
+    } else {
+      give_token(id)
+      _ = retired.swap_remove(id)
+    }
+  }
 }
