@@ -1,6 +1,9 @@
 // GET /closest-passes.
+import json
+import ../closest { ClosePass }
 import ../main { with_server }
 import ./helpers/calls { admin, register, submit, submit_all }
+import ./helpers/fixtures { submit_partly_recorded }
 import ./helpers/replies { closest_at, report_at }
 import ./helpers/routes { explanations }
 
@@ -40,5 +43,17 @@ test "the closest passes keep to the combination and the range that were asked f
     expect closest_at("{link}&setting=cpu=arm&setting=zip=on") == [(3, 1), (4, 1)]
     expect closest_at("{link}&setting=zip=on&setting=os=6") == []
     expect closest_at("{link}&from=2&through=3") == [(3, 2)]
+  })
+}
+
+test "a setting that a pass didn't record isn't shared, and is a difference" {
+  with_server(() => {
+    _ = submit_partly_recorded()
+    reply = admin().get("/closest-passes?test=t")
+    passes = json.parse(reply.body).at("passes").decode<List<ClosePass>>()
+    expect passes.map(it => (it.number, it.mean_shared, it.closest_failure))
+      == [(4, 1.0, 2), (5, 0.5, 1), (6, 0.0, 2)]
+    expect reply.json_at("passes.0.differences")
+      == `{"os":{"failure":"6","pass":null},"zip":{"failure":"lzo","pass":null}}`
   })
 }

@@ -5,10 +5,17 @@ import ../queries
 import ../runs { Capabilities, Settings, Value }
 import ../samples { settings_of }
 import ./helpers/calls { admin, give_token, register, revoke_token, submit, submit_all }
+import ./helpers/fixtures { submit_partly_recorded }
 import ./helpers/replies { expect_to_refuse, report_at }
 import ./helpers/routes { explanations }
 
 with main
+
+data Suggested is json.Json { id: Int, name: Text, only_first: Settings?, only_second: Settings? }
+
+fn suggested_at(link: Str) -> List<Suggested> {
+  json.parse(admin().get(link).body).at("machines").decode<List<Suggested>>()
+}
 
 test "rival explanations link to the machines that could tell them apart" {
   with_server(() => {
@@ -37,6 +44,23 @@ test "rival explanations link to the machines that could tell them apart" {
     _ = submit(register("mac"), "trial", "pass cpu=arm zip=none")
     expect report_at(explanations).explanations.map(it => (it.settings, it.separation))
       == [(settings_of("zip=zstd"), 1.0), (settings_of("cpu=arm"), 0.5)]
+  })
+}
+
+test "each rival's link sets it against the best explanation" {
+  with_server(() => {
+    _ = submit_partly_recorded()
+    suggestions = report_at("/explanations?test=t").explanations[1..].map(rival => {
+      suggested_at(rival.experiments else panic("a rival has a link"))
+        .map(it => (it.name, it.only_first, it.only_second))
+    })
+
+    expect suggestions.size == 3 and suggestions[0].is_empty()
+    expect suggestions[1] == [
+      ("pi", settings_of("cpu=arm zip=zstd"), none),
+      ("tower", none, settings_of("cpu=x86 zip=lzo")),
+    ]
+    expect suggestions[2] == [("pi", settings_of("cpu=arm zip=lzo"), none)]
   })
 }
 
@@ -75,8 +99,6 @@ fn is_trial(run: Settings, matched: Settings, other: Settings) -> Bool {
     and other.any((name, value) => run.has(name) and run[name] != value)
 }
 
-data Suggested is json.Json { id: Int, name: Text, only_first: Settings?, only_second: Settings? }
-
 test "the machines that are suggested agree with trying every run on every machine" {
   set_time_limit(120s)
   with_server(() => {
@@ -108,8 +130,7 @@ test "the machines that are suggested agree with trying every run on every machi
     rivals = ["cpu=0", "cpu=1", "zip=0", "cpu=0 zip=0", "cpu=1 zip=0"].map(it => settings_of(it))
     for first in rivals {
       for second in rivals {
-        reply = json.parse(admin().get("/experiments?{queries.rivals_query(first, second)}").body)
-        suggested = reply.at("machines").decode<List<Suggested>>()
+        suggested = suggested_at("/experiments?{queries.rivals_query(first, second)}")
         expect suggested.map(machine => machine.name) == active.keys().filter(name => {
           possible_runs(active[name])
             .any(run => is_trial(run, first, second) or is_trial(run, second, first))

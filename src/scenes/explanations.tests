@@ -8,7 +8,7 @@ import ../report { Report }
 import ../runs { Settings }
 import ../samples { line_of, random_runs, settings_of }
 import ./helpers/calls { admin, register, revoke_token, submit, submit_all }
-import ./helpers/fixtures { submit_mixed_causes }
+import ./helpers/fixtures { submit_mixed_causes, submit_partly_recorded }
 import ./helpers/replies {
   closest_at, counted, expect_counts_to_match_lists, listed, report_at, top_of,
 }
@@ -43,6 +43,20 @@ test "a report ranks the combinations, with their counts" {
     expect report_at("{explanations}&through=99").through == 6
     expect admin().get("{explanations}&limit={each(0, 101)}").status() == 400
     expect admin().get("/explanations?test=unknown").status() == 404
+  })
+}
+
+test "among equals the simpler comes first, and only the best has no link to experiments" {
+  with_server(() => {
+    _ = submit_partly_recorded()
+    reply = admin().get("/explanations?test=t")
+    expect json.decode<Report>(reply.body).explanations.map(it => (it.settings, it.separation)) == [
+      (settings_of("cpu=arm"), 0.75),
+      (settings_of("os=6"), 0.5),
+      (settings_of("zip=lzo"), 0.5),
+      (settings_of("cpu=arm zip=zstd"), 0.5),
+    ]
+    expect not reply.json_at("explanations.0").contains("experiments")
   })
 }
 

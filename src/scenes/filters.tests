@@ -1,12 +1,29 @@
-// The filters that set runs aside. retirement.tests has more on `without_retired`.
+// Ranges, and the filters that set runs aside. retirement.tests has more on `without_retired`.
 import ../main { with_server }
 import ../samples { settings_of }
 import ./helpers/calls { admin, register, revoke_token, submit_all }
-import ./helpers/fixtures { submit_mixed_causes }
-import ./helpers/replies { closest_at, counted, expect_counts_to_match_lists, listed, report_at }
+import ./helpers/fixtures { submit_mixed_causes, submit_partly_recorded }
+import ./helpers/replies {
+  causes_at, closest_at, counted, expect_counts_to_match_lists, listed, report_at,
+}
 import ./helpers/routes { filtered_routes }
 
 with main
+
+test "a range that holds no runs is given back, and counts nothing" {
+  with_server(() => {
+    _ = submit_partly_recorded()
+    for (range, from, through) in [("from=5&through=2", 5, 2), ("from=9", 9, 6)] {
+      report = report_at("/explanations?test=t&{range}")
+      expect (report.from, report.through) == (from, through) and report.explanations.is_empty()
+      expect counted(report.failures) == [] and counted(report.passes) == []
+
+      found = causes_at("/causes?test=t&{range}")
+      expect (found.from, found.through) == (from, through) and found.causes.is_empty()
+      expect counted(found.failures) == [] and counted(found.passes) == []
+    }
+  })
+}
 
 test "runs are kept or dropped by their machine" {
   with_server(() => {

@@ -1,4 +1,4 @@
-// Query parameters that a route doesn't take.
+// Query parameters that a route doesn't take, and which refusal comes first.
 import json
 import random
 import server/scenarios { anonymous }
@@ -6,7 +6,7 @@ import ../main { with_server }
 import ../report { Report }
 import ../samples { settings_of }
 import ./helpers/calls { admin }
-import ./helpers/fixtures { submit_with_broken_machine }
+import ./helpers/fixtures { submit_partly_recorded, submit_with_broken_machine }
 import ./helpers/replies { expect_to_refuse, links_in, report_at }
 import ./helpers/routes { links_to_every_read, readings }
 
@@ -81,6 +81,24 @@ test "an unknown parameter is refused after the caller and before the test, and 
     run = `{"test":"u","key":"a","outcome":"pass","settings":{}}`
     expect a.post("/runs?x=1", run).status() == 201
     expect admin().delete("/accounts/2/token?x=1").status() == 204
+  })
+}
+
+test "a malformed parameter is refused before an unknown test or machine, except for `after`" {
+  with_server(() => {
+    _ = submit_partly_recorded()
+    for (link, status) in [
+      ("/explanations?test=nope&without=1", 400),
+      ("/causes?test=nope&min_failures=0", 400),
+      ("/closest-passes?test=nope&setting=cpu", 400),
+      ("/runs?test=nope&setting=cpu", 400),
+      ("/runs?test=t&machine=99&setting=cpu", 400),
+      ("/runs?test=t&after=nonsense", 400),
+      ("/runs?test=nope&after=nonsense", 404),
+      ("/runs?test=t&from=9&machine=99", 404),
+    ] {
+      expect (link, admin().get(link).status()) == (link, status)
+    }
   })
 }
 

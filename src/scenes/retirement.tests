@@ -9,7 +9,7 @@ import ../main { with_server, with_server_on }
 import ../report { Report }
 import ../samples { settings_of }
 import ./helpers/calls { admin, give_token, register, revoke_token, submit, submit_all }
-import ./helpers/fixtures { change_tokens, submit_mixed_causes }
+import ./helpers/fixtures { change_tokens, submit_mixed_causes, submit_partly_recorded }
 import ./helpers/replies {
   SavedLinks, causes_at, closest_at, counted, expect_same_answers, listed, outline, report_at,
   save_links, top_of, unexplained,
@@ -158,6 +158,20 @@ test "a machine that an earlier version retired is left out, until it's brought 
 }
 
 // ## Links
+
+test "`retired_as_of` counts the changes, and a link never goes past the latest" {
+  with_server(() => {
+    (_, tower) = submit_partly_recorded()
+    expect submit(tower, "k1", "pass", "t").int_at("number") == 7
+    for id in [3, 3, 2] { revoke_token(id) }
+    for id in [3, 3] { give_token(id) }
+
+    expect [0, 1, 2, 3, 99].map(change => listed("/runs?{in_service}&retired_as_of={change}"))
+      == [[1, 2, 3, 4, 5, 6, 7], [1, 2, 3, 4, 5, 6], [], [7], [7]]
+    expect report_at("/explanations?{in_service}&retired_as_of=99").passes.link
+      == "/runs?test=t&from=1&through=7&without_retired=true&retired_as_of=3&outcome=pass"
+  })
+}
 
 test "every link gives what it gave before, after machines are retired and brought back" {
   set_time_limit(120s)

@@ -6,6 +6,7 @@ import server/scenarios { anonymous, kill, set_peer, start, wait }
 import server/test_db
 import ../main { with_server }
 import ./helpers/calls { admin, register, submit, submit_all }
+import ./helpers/fixtures { submit_partly_recorded }
 import ./helpers/replies { listed }
 import ./helpers/routes { explanations }
 
@@ -40,6 +41,18 @@ test "a key belongs to one machine and one test" {
     expect submit(rig, "a", "pass").int_at("number") == 1
     expect submit(pi, "a", "fail").int_at("number") == 2
     expect submit(rig, "a", "fail", "generic/001").int_at("number") == 1
+  })
+}
+
+test "a key is reused only if its own machine sends it with another result" {
+  with_server(() => {
+    (pi, tower) = submit_partly_recorded()
+    again = submit(pi, "k1", "fail zip=zstd cpu=arm", "t")
+    expect (again.status(), again.int_at("number")) == (200, 1)
+    changed = submit(pi, "k1", "fail cpu=arm", "t")
+    expect (changed.status(), changed.text_at("code")) == (409, "key_reused")
+    other = submit(tower, "k1", "pass", "t")
+    expect (other.status(), other.int_at("number")) == (201, 7)
   })
 }
 

@@ -38,6 +38,26 @@ pub fn submit_with_broken_machine() -> TestClient {
   a
 }
 
+// Registers the machines pi (2) and tower (3), and returns them. pi sends six runs of the test `t`,
+// with the keys k1 to k6, and most of those leave a setting unrecorded.
+pub fn submit_partly_recorded() -> (TestClient, TestClient) {
+  (pi, tower) = (register("pi"), register("tower"))
+  expect pi.put("/capabilities", `{"cpu":["arm"],"zip":["zstd","lzo"]}`).status() == 204
+  expect tower.put("/capabilities", `{"cpu":["x86"],"zip":["lzo"]}`).status() == 204
+  for at, run in [
+    "fail cpu=arm zip=zstd",
+    "fail cpu=arm zip=lzo os=6",
+    "pass cpu=x86 zip=zstd",
+    "pass cpu=arm",
+    "pass cpu=x86 zip=zstd",
+    "pass",
+  ] {
+    expect submit(pi, "k{at + 1}", run, "t").status() == 201
+  }
+
+  (pi, tower)
+}
+
 // Revokes or replaces some tokens of the machines 2 to 4, and keeps track of which have none.
 pub fn change_tokens(edit retired: Set<Int>, edit rng: random.Rng) {
   for _ in 0..rng.below(6) {
