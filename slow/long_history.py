@@ -5,26 +5,26 @@ import sys
 
 sys.path.insert(0, str(pathlib.Path(__file__).resolve().parent.parent / "test"))
 
+from bulk import store_runs, up_to
 from service import psql, running
 
 RUNS = 3_000_000
+SETTINGS = """
+    (select jsonb_object_agg('CONFIG_OPTION_' || upper(left(md5(i::text), 8)), md5((i * 7)::text))
+        from generate_series(1, 62) i)
+    || jsonb_build_object(
+        'block_size', case when n % 4000 = 0 then '1024' else '4096' end,
+        'cpu', case when n % 1000 = 0 then 'x86' else 'arm' end)
+"""
 
 with running() as service:
     steady, flooding = [service.register("rig")["id"] for _ in range(2)]
-    psql(
-        f"""
-        insert into test (name, run_count) values ('wide', {RUNS});
-        with base as materialized (
-            select jsonb_object_agg('CONFIG_OPTION_' || upper(left(md5(i::text), 8)), md5((i * 7)::text)) options
-            from generate_series(1, 62) i)
-        insert into run (test_id, number, machine_id, key, outcome, settings)
-        select 1, n, case when n % 1000 = 0 then {steady} else {flooding} end, n,
-            case when n % 1000 <> 0 or n % 4000 = 0 then 'fail' else 'pass' end,
-            options || jsonb_build_object(
-                'block_size', case when n % 4000 = 0 then '1024' else '4096' end,
-                'cpu', case when n % 1000 = 0 then 'x86' else 'arm' end)
-        from base, generate_series(1, {RUNS}) n
-        """
+    store_runs(
+        "wide",
+        up_to(RUNS),
+        machine_id=f"case when n % 1000 = 0 then {steady} else {flooding} end",
+        has_failed="n % 1000 <> 0 or n % 4000 = 0",
+        settings=SETTINGS,
     )
     psql("vacuum analyze run")
 

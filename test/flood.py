@@ -1,19 +1,18 @@
 #!/usr/bin/env python3
 """Gets round a machine that has sent more runs of a test than can be compared."""
-from service import psql, running
+from bulk import store_runs, up_to
+from service import running
 
 with running() as service:
     a, b, c = [service.register(name)["id"] for name in "abc"]
 
-    # a sends 30 runs, c sends 20,001, and a sends one more. It's much quicker to put them straight into the database.
-    psql(
-        f"""
-        insert into test (name, run_count) values ('flood', 20032);
-        insert into run (test_id, number, machine_id, key, outcome, settings)
-        select 1, n, case when n between 31 and 20031 then {c} else {a} end, n,
-            case when n % 2 = 0 then 'fail' else 'pass' end, jsonb_build_object('hundred', (n / 100)::text)
-        from generate_series(1, 20032) n
-        """
+    # a sends 30 runs, c sends 20,001, and a sends one more.
+    store_runs(
+        "flood",
+        up_to(20_032),
+        machine_id=f"case when n between 31 and 20031 then {c} else {a} end",
+        has_failed="n % 2 = 0",
+        settings="jsonb_build_object('hundred', (n / 100)::text)",
     )
 
     def counted(path):

@@ -1,6 +1,7 @@
 """Stores tests whose runs have the most and the longest settings, for the scripts beside this file."""
 import random
 
+from bulk import store_runs
 from service import psql
 
 MOST_RUNS = 20_000
@@ -17,25 +18,19 @@ def value_of(n, filler="0"):
 
 
 def store(service, test, runs, filler="0"):
-    """Each run is an outcome, and a number for each name. It's much quicker to have the database spell them."""
+    """Stores them as a new machine's, and returns it.
+
+    Each run is an outcome, and a number for each name. It's much quicker to have the database spell them.
+    """
     machine = service.register("rig")
     psql(
-        f"""
-        create temporary table given (number int, outcome text, numbers int[]);
-        copy given from stdin;
-        insert into test (name, run_count) values ('{test}', {len(runs)});
-        insert into run (test_id, number, machine_id, key, outcome, settings)
-        select (select id from test where name = '{test}'), number, {machine['id']}, number, outcome,
-            jsonb_object(
-                array{NAMES},
-                array(select $${padding_of(filler)}$$ || lpad(n::text, 8, '0') from unnest(numbers) n))
-        from given
-        """,
-        "".join(
-            f"{number}\t{outcome}\t{{{','.join(map(str, numbers))}}}\n"
-            for number, (outcome, numbers) in enumerate(runs, 1)
-        ),
+        "create unlogged table given (n int, outcome text, numbers int[]); copy given from stdin",
+        "".join(f"{n}\t{outcome}\t{{{','.join(map(str, numbers))}}}\n" for n, (outcome, numbers) in enumerate(runs, 1)),
     )
+    values = f"array(select $${padding_of(filler)}$$ || lpad(number::text, 8, '0') from unnest(numbers) number)"
+    store_runs(test, "given", machine["id"], "outcome = 'fail'", f"jsonb_object(array{NAMES}, {values})")
+    psql("drop table given")
+    return machine
 
 
 def explanations(service, test):

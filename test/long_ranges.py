@@ -2,6 +2,7 @@
 """Pages through long ranges with each way of choosing runs. No page may need more than 100,000 of them to be read."""
 import itertools
 
+from bulk import store_runs, up_to
 from service import psql, running
 
 STRETCH = 100_000
@@ -22,24 +23,23 @@ def pages_of(service, link):
     return pages
 
 
-def store(test, numbers):
-    psql(
-        f"""
-        insert into test (name, run_count) values ('{test}', {RUNS});
-        insert into run (test_id, number, machine_id, key, outcome, settings)
-        select (select id from test where name = '{test}'), n, case when rare then 2 else 3 end, n,
-            case when rare then 'fail' else 'pass' end, jsonb_build_object('rare', rare::int::text)
-        from {numbers} n, lateral (select n = any(array{RARE}) rare) marked;
-        analyze run
-        """
+def store(test, source):
+    is_rare = f"(n = any(array{RARE}))"
+    store_runs(
+        test,
+        source,
+        machine_id=f"case when {is_rare} then 2 else 3 end",
+        has_failed=is_rare,
+        settings=f"jsonb_build_object('rare', {is_rare}::int::text)",
     )
+    psql("analyze run")
 
 
 with running() as service:
     for name in "ab":
         service.register(name)
     assert service.call("DELETE", "/accounts/3/token")[0] == 204
-    store("t", f"generate_series(1, {RUNS})")
+    store("t", up_to(RUNS))
 
     for choice, (start, end), limit in itertools.product(CHOICES, RANGES, [1, 3, 1000]):
         link = f"/runs?test=t&from={start}&through={end}&{choice}&limit={limit}"
@@ -56,5 +56,5 @@ with running() as service:
     assert service.call("GET", "/runs?test=t&after=nonsense")[0] == 400
 
     # A gap, as after an edit by hand, hides no run that comes after it.
-    store("gaps", f"unnest(array[1, {STRETCH + 1}, {RUNS}])")
+    store("gaps", f"unnest(array[1, {STRETCH + 1}, {RUNS}]) n")
     assert service.listed("/runs?test=gaps") == [1, STRETCH + 1, RUNS]

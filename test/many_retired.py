@@ -1,5 +1,6 @@
 #!/usr/bin/env python3
 """Leaves out far more retired machines than a link could name, and follows the links once they've all changed places."""
+from bulk import store_machines, store_runs, up_to
 from service import psql, running
 
 # Each sends one run, and half are retired, so as many runs are kept as can be compared.
@@ -7,18 +8,11 @@ MACHINES = 40_000
 KEPT = range(2, MACHINES + 1, 2)
 
 with running() as service:
-    # It's much quicker to put them straight into the database. Run n is from machine n + 1.
-    psql(
-        f"""
-        insert into account (name, role, token_hash)
-        select 'rig', 'machine', int4send(n) from generate_series(1, {MACHINES}) n;
-        insert into test (name, run_count) values ('t', {MACHINES});
-        insert into run (test_id, number, machine_id, key, outcome, settings)
-        select 1, n, n + 1, n, case when n % 3 = 0 then 'fail' else 'pass' end, jsonb_build_object('third', (n % 3)::text)
-        from generate_series(1, {MACHINES}) n;
-        update account set token_hash = null where id % 2 = 0
-        """
+    store_machines(MACHINES)
+    store_runs(
+        "t", up_to(MACHINES), machine_id="n + 1", has_failed="n % 3 = 0", settings="jsonb_build_object('third', (n % 3)::text)"
     )
+    psql("update account set token_hash = null where id % 2 = 0")
 
     report = service.timed("/explanations?test=t&without_retired=true")
     [cause] = service.timed("/causes?test=t&without_retired=true")["causes"]

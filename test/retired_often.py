@@ -1,18 +1,11 @@
 #!/usr/bin/env python3
 """Follows a saved link after one of 20,000 machines has been retired and brought back 10,000 times."""
+from bulk import store_machines, store_runs, up_to
 from service import psql, running, within
 
 with running() as service:
-    # It's much quicker to put them straight into the database.
-    psql(
-        """
-        insert into account (name, role, token_hash) select 'rig', 'machine', int4send(n) from generate_series(1, 20000) n;
-        insert into test (name, run_count) values ('t', 20);
-        insert into run (test_id, number, machine_id, key, outcome, settings)
-        select 1, n, 2, n, case when n <= 10 then 'fail' else 'pass' end, jsonb_build_object('a', (n <= 10)::int::text)
-        from generate_series(1, 20) n
-        """
-    )
+    store_machines(20_000)
+    store_runs("t", up_to(20), machine_id=2, has_failed="n <= 10", settings="jsonb_build_object('a', (n <= 10)::int::text)")
     report = service.get("/explanations?test=t&without_retired=true")
     assert (report["failures"]["count"], report["passes"]["count"]) == (10, 10)
 

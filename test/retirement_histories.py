@@ -1,5 +1,6 @@
 #!/usr/bin/env python3
 """Follows saved links after long histories of retirements, whoever shares them and whatever Postgres knows of them."""
+from bulk import store_machines, store_runs, up_to
 from service import psql, running, within
 
 MACHINES = 20_000
@@ -42,15 +43,9 @@ def follow(service, saved):
 
 
 with running() as service:
-    psql(
-        f"""
-        alter table retirement_change set (autovacuum_enabled = false);
-        insert into account (name, role, token_hash) select 'rig', 'machine', int4send(n) from generate_series(1, {MACHINES}) n;
-        insert into test (name, run_count) values ('t', {SENDERS});
-        insert into run (test_id, number, machine_id, key, outcome, settings)
-        select 1, n, n + 1, n, 'fail', jsonb_build_object() from generate_series(1, {SENDERS}) n
-        """
-    )
+    psql("alter table retirement_change set (autovacuum_enabled = false)")
+    store_machines(MACHINES)
+    store_runs("t", up_to(SENDERS), machine_id="n + 1")
 
     for changes, sharers in [(20_001, 1), (20_001, 2), (20_001, 7), (30_005, MACHINES), (150_001, 2), (150_005, 10_000)]:
         print(f"{changes} changes among {sharers} machines")
@@ -69,15 +64,9 @@ with running() as service:
 
     # These are too many retired machines for Postgres to choose to hash them, and many runs to look up among them.
     busy = service.register("busy")["id"]
-    psql(
-        f"""
-        insert into account (name, role) select 'rig', 'machine' from generate_series(1, 600000);
-        insert into test (name, run_count) values ('busy', 10000);
-        insert into run (test_id, number, machine_id, key, outcome, settings)
-        select 2, n, {busy}, n, 'fail', jsonb_build_object() from generate_series(1, 10000) n;
-        analyze account, run
-        """
-    )
+    psql("insert into account (name, role) select 'rig', 'machine' from generate_series(1, 600000)")
+    store_runs("busy", up_to(10_000), machine_id=busy)
+    psql("analyze account, run")
     for as_of in 0, 150_008:
         with within(15):
             assert service.get(f"/explanations?test=busy&without_retired=true&retired_as_of={as_of}")["failures"]["count"] == 10_000
