@@ -33,10 +33,13 @@ def store(service, test, runs, filler="0"):
     return machine
 
 
+def outline(found):
+    """Returns the settings and the two counts of each of these explanations or causes."""
+    return [(shown["settings"], shown["failures"]["count"], shown["passes"]["count"]) for shown in found]
+
+
 def explanations(service, test):
-    """Returns the settings and the two counts of each of the best 100."""
-    report = service.timed(f"/explanations?test={test}&limit=100")
-    return [(shown["settings"], shown["failures"]["count"], shown["passes"]["count"]) for shown in report["explanations"]]
+    return outline(service.timed(f"/explanations?test={test}&limit=100")["explanations"])
 
 
 def tied_runs():
