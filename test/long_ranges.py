@@ -14,15 +14,6 @@ CHOICES = ["outcome=fail", "setting=rare=1", "machine=2", "without_machine=3", "
 RANGES = [(1, RUNS), (2, RUNS), (4, RUNS - 1), (1, STRETCH), (1, STRETCH + 1), (3, STRETCH + 2), (STRETCH + 3, 2 * STRETCH + 2)]
 
 
-def pages_of(service, link):
-    pages, after = [], ""
-    while after is not None:
-        page = service.get(f"{link}&after={after}")
-        pages.append([run["number"] for run in page["items"]])
-        after = page.get("next")
-    return pages
-
-
 def store(test, source):
     is_rare = f"(n = any(array{RARE}))"
     store_runs(
@@ -44,7 +35,7 @@ with running() as service:
     for choice, (start, end), limit in itertools.product(CHOICES, RANGES, [1, 3, 1000]):
         link = f"/runs?test=t&from={start}&through={end}&{choice}&limit={limit}"
         wanted = [n for n in RARE if start <= n <= end]
-        pages = pages_of(service, link)
+        pages = service.pages(link)
         assert sum(pages, []) == wanted and all(len(page) <= limit for page in pages), (link, pages)
         assert len(pages) * STRETCH >= end - start + 1, (link, pages)
         assert all(page[-1] - page[0] < STRETCH for page in pages if page), (link, pages)
@@ -52,9 +43,16 @@ with running() as service:
             assert pages == ([wanted[at : at + limit] for at in range(0, len(wanted), limit)] or [[]]), (link, pages)
 
     # Pages that pass over nothing stay full.
-    assert pages_of(service, "/runs?test=t&through=101000") == [list(range(n, n + 1000)) for n in range(1, 101_000, 1000)]
+    assert service.pages("/runs?test=t&through=101000") == [list(range(n, n + 1000)) for n in range(1, 101_000, 1000)]
     assert service.call("GET", "/runs?test=t&after=nonsense")[0] == 400
 
     # A gap, as after an edit by hand, hides no run that comes after it.
     store("gaps", f"unnest(array[1, {STRETCH + 1}, {RUNS}]) n")
     assert service.listed("/runs?test=gaps") == [1, STRETCH + 1, RUNS]
+
+    # A `next` that a caller has kept must go on working, so its spelling mustn't change.
+    store_runs("long", up_to(250_000), machine_id=2, has_failed="n in (1, 100001, 250000)")
+    link = "/runs?test=long&outcome=fail"
+    assert service.pages(link) == [[1], [100_001], [250_000]]
+    assert service.pages(f"{link}&from=2") == [[100_001], [], [250_000]]
+    assert service.get(f"{link}&from=2")["next"] == "g3x4h6u87GHB2PNGMTAwMDAxG3PjvRkA"

@@ -43,14 +43,17 @@ class Service:
     def register(self, name):
         return self.call("POST", "/accounts", {"name": name, "role": "machine"})[1]
 
-    def listed(self, link, field="number"):
-        """Returns one field of all the rows that a link lists."""
+    def pages(self, link, field="number"):
+        """Returns a list for each of a link's pages, with one field of each row."""
         found, after = [], ""
         while after is not None:
             page = self.get(f"{link}&after={after}")
-            found += [row[field] for row in page["items"]]
+            found.append([row[field] for row in page["items"]])
             after = page.get("next")
         return found
+
+    def listed(self, link, field="number"):
+        return [value for page in self.pages(link, field) for value in page]
 
 
 @contextlib.contextmanager
