@@ -1,5 +1,8 @@
 #!/usr/bin/env python3
-"""Follows saved links after long histories of retirements, whoever shares them and whatever Postgres knows of them."""
+"""Follows saved links in each state that could lead Postgres to a slow plan for finding who was retired.
+
+It varies how many changes there are, how many machines share them, and what Postgres knows of them.
+"""
 from bulk import store_machines, store_runs, up_to
 from service import psql, running, within
 
