@@ -4,9 +4,8 @@ import server/http
 import ./access { Identity, Maintainer }
 import ./causes { Causes }
 import ./closest { ClosePass }
-import ./filters { WantedFilters }
 import ./history
-import ./queries { WantedRuns, WantedSettings }
+import ./queries { WantedFilters, WantedRuns, WantedSettings }
 import ./ranking { Limit }
 import ./reads
 import ./report { Report }

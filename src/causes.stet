@@ -3,11 +3,12 @@
 import json { Json }
 import server/http
 import ./filters { max_groups }
-import ./queries { Window }
+import ./links
 import ./ranking { Counts }
 import ./report { Count, TopMachine, count_of }
 import ./runs { MachineNames, Outcome, Run, Settings, count_matching, is_within, selected_count }
 import ./search
+import ./window { Window }
 
 // The first explanation of the runs that earlier causes left.
 pub data Cause is Json {
@@ -145,7 +146,7 @@ fn describe(window: Window, runs: [Run], names: MachineNames, best: Settings) ->
     passes: first.passes,
     top_machine: first.top_machine,
     closest_passes: first.closest_passes,
-    explanations: "/explanations?{window.query(Settings())}",
+    explanations: links.to_explanations(window),
   }
 }
 

@@ -7,10 +7,11 @@ import server/http
 import server/owned
 import server/row
 import ./access { Identity, Maintainer, Role }
-import ./filters { Filters, WantedFilters }
-import ./queries { WantedRuns, WantedSettings, Window }
+import ./filters { Filters }
+import ./queries { WantedFilters, WantedRuns, WantedSettings }
 import ./reads
 import ./runs { MachineNames, Outcome, Run, Settings }
+import ./window { Window }
 
 pub fn add_routes(edit router: http.Router<Identity>) {
   reads.add(edit router, "GET /tests", list_tests)

@@ -1,8 +1,11 @@
-// How a query string names some of a test's runs.
+// Reads the parts of a query string that several routes share. src/links.stet spells them.
 import error
 import server/http
-import ./filters { Filters }
+import ./filters { Filters, Group }
 import ./runs { Name, Settings, TestName, Value }
+import ./search { max_combination_size }
+
+// ## The test and its range
 
 pub type RunNumber = Int where it >= 1
 
@@ -13,37 +16,7 @@ pub data WantedRuns is http.Query {
   through: RunNumber? = none,
 }
 
-// The runs in a range of a test's that pass some filters. The range ends at a run that's been
-// committed, and retired machines are those as of a change that has, so what a window holds never
-// changes.
-pub data Window { test_id: Int, test: Text, from: Int, through: Int, filters: Filters }
-
-// How many runs it would hold without its filters.
-pub fn Window.range_size(self) -> Int { max(@through - @from + 1, 0) }
-
-// `id` has to be a machine whose runs the window keeps.
-pub fn Window.on_machine(self, id: Int) -> Window {
-  Window { ..self, filters: Filters { ..@filters, machine: id } }
-}
-
-// The query string for the runs in this window that a combination selects.
-pub fn Window.query(self, combination: Settings) -> Text {
-  range = "test={@test.percent_encode()}&from={@from}&through={@through}"
-  ([range] + @filters.params() + combination_params("setting", combination)).join("&")
-}
-
-pub fn rivals_query(first: Settings, second: Settings) -> Text {
-  (combination_params("first", first) + combination_params("second", second)).join("&")
-}
-
-fn combination_params(field: Str, combination: Settings) -> List<Text> {
-  spell_pairs(combination).map(pair => "{field}={pair}")
-}
-
-// Returns each setting's name=value, as it goes in a link.
-pub fn spell_pairs(combination: Settings) -> List<Text> {
-  combination.map((name, value) => "{name}={value.percent_encode()}")
-}
+// ## Combinations
 
 pub data WantedSettings is http.Query { setting: List<Text> = [] }
 
@@ -72,3 +45,56 @@ fn read_pair(pair: Str) -> (Name, Value)? {
 expect read_combination("s", ["a=b=c", "d=e"]) == Map.of_pairs([("a", "b=c"), ("d", "e")])
 expect read_combination("s", [each("a", "a=", "=b", "a b=c")]) fails error.Error { status: 400, .. }
 expect read_combination("s", ["a=b", "a=c"]) fails error.Error { status: 400, .. }
+
+// ## Filters
+
+const max_dropped_machines = 200
+
+type DroppedMachines = List<Int>
+  where it.size <= max_dropped_machines, "may be given up to 200 times"
+
+// A Bool would also take other spellings, such as "yes".
+type TrueOrFalse = Text where it == "true" or it == "false", "must be true or false"
+
+type ChangeNumber = Int where it >= 0
+
+pub data WantedFilters {
+  machine: Int? = none,
+  without_machine: DroppedMachines = [],
+  without: List<Text> = [],
+  without_retired: TrueOrFalse = "false",
+  retired_as_of: ChangeNumber = Int.max_value(),  // Any that's past the latest change means now.
+}
+
+// An empty `machine=` is refused, and isn't taken to mean every machine.
+pub WantedFilters is http.Query { null_is_none = false }
+
+pub fn WantedFilters.read(self) -> Filters {
+  Filters {
+    machine: @machine,
+    without_machines: @without_machine,
+    without: read_groups(@without),
+    without_retired_as_of: if @without_retired == "true" { @retired_as_of } else { none },
+  }
+}
+
+// Reads values such as "1:compression=zstd".
+fn read_groups(values: [Text]) -> Map<Group, Settings> {
+  var pairs_of = Map<Group, List<Text>>()
+  for value in values {
+    (group, pair) =
+      error.check_field("without", cut_group(value), "must be G:name=value, with G from 1 to 10")
+    pairs_of.get_or_insert(group, []).push(pair)
+  }
+
+  if pairs_of.any((_, pairs) => pairs.size > max_combination_size) {
+    fail error.bad_request("A combination in `without` has up to three settings.")
+  }
+
+  Map.of(pairs_of.keys(), group => (group, read_combination("without", pairs_of[group])))
+}
+
+fn cut_group(value: Str) -> (Group, Text)? {
+  (digits, pair) = value.cut(':')
+  (try Group.of(try Int.of(try digits.to_u64())), try pair)
+}

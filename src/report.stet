@@ -1,13 +1,14 @@
 // The report on a test. The search only proposes combinations, and all that's said about them is
 // worked out here from the runs themselves.
 import json { Json }
-import ./queries { Window }
+import ./links
 import ./ranking { Counts, Limit }
 import ./runs {
   MachineNames, Outcome, Run, Settings, count_matching, has_no_simpler_form, is_same, is_within,
   selected_count,
 }
 import ./search { is_as_good, is_shown_or_outranked, is_worth_showing }
+import ./window { Window }
 
 // `link` lists the runs that were counted.
 pub data Count is Json { count: Int, link: Text }
@@ -141,11 +142,11 @@ pub fn explain(
     failures: linked(count, window.on_machine(id), :fail, combination),
   }
 
-  closest_passes = "/closest-passes?{window.query(combination)}"
+  closest_passes = links.to_closest_passes(window, combination)
   experiments: Text? = if combination == best {
     none
   } else {
-    "/experiments?{queries.rivals_query(best, combination)}"
+    links.to_experiments(best, combination)
   }
 
   Explanation {
@@ -201,5 +202,5 @@ pub fn count_of(window: Window, runs: [Run], outcome: Outcome, combination: Sett
 }
 
 fn linked(count: Int, window: Window, outcome: Outcome, combination: Settings) -> Count {
-  Count { count, link: "/runs?{window.query(combination)}&outcome={outcome.name}" }
+  Count { count, link: links.to_runs(window, outcome, combination) }
 }

@@ -1,7 +1,7 @@
 // GET /experiments.
 import json
 import ../main { with_server }
-import ../queries
+import ../links
 import ../runs { Capabilities, Settings, Value }
 import ../samples { settings_of }
 import ./helpers/calls { admin, give_token, register, revoke_token, submit, submit_all }
@@ -130,7 +130,7 @@ test "the machines that are suggested agree with trying every run on every machi
     rivals = ["cpu=0", "cpu=1", "zip=0", "cpu=0 zip=0", "cpu=1 zip=0"].map(it => settings_of(it))
     for first in rivals {
       for second in rivals {
-        suggested = suggested_at("/experiments?{queries.rivals_query(first, second)}")
+        suggested = suggested_at(links.to_experiments(first, second))
         expect suggested.map(machine => machine.name) == active.keys().filter(name => {
           possible_runs(active[name])
             .any(run => is_trial(run, first, second) or is_trial(run, second, first))
