@@ -28,7 +28,7 @@ fn explain(
   filters: WantedFilters,
   most: WantedLimit,
 ) -> Report {
-  window = history.find_window(maintainer, wanted, filters.read())
+  window = history.find_window(maintainer, wanted, filters)
   runs = history.load(maintainer, window)
   names = history.names_of_failing(maintainer, runs)
   request.compute(() => report.report_on(window, runs, names, most.limit))
@@ -45,7 +45,7 @@ fn list_closest(
   most: WantedLimit,
 ) -> ClosestPasses {
   combination = settings.combination()
-  runs = history.load(maintainer, history.find_window(maintainer, wanted, filters.read()))
+  runs = history.load(maintainer, history.find_window(maintainer, wanted, filters))
   ClosestPasses {
     passes: request.compute(() => closest.closest_passes(runs, combination, most.limit)),
   }
@@ -62,7 +62,7 @@ fn list_causes(
   filters: WantedFilters,
   least: WantedFailures,
 ) -> Causes {
-  window = history.find_window(maintainer, wanted, filters.read())
+  window = history.find_window(maintainer, wanted, filters)
   runs = history.load(maintainer, window)
   names = history.names_of_failing(maintainer, runs)
   causes.find_causes(request, window, runs, names, least.min_failures)

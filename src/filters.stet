@@ -1,4 +1,5 @@
 // The filters by which a maintainer sets runs aside.
+import ./retirements { CommittedChange }
 import ./runs { Settings }
 
 pub const max_groups = 10
@@ -12,16 +13,15 @@ pub data Filters {
   without_machines: List<Int> = [],
   without: Map<Group, Settings> = Map(),  // It's dropped if any of these selects it.
 
-  // It's dropped if its machine was retired once this many retirement changes had been made.
-  without_retired_as_of: Int? = none,
+  // It's dropped if its machine was retired just after this change.
+  without_retired_as_of: CommittedChange? = none,
 }
 
 pub fn Filters.is_empty(self) -> Bool {
-  @named_machines().is_empty() and @without.is_empty() and @without_retired_as_of is none
-}
-
-pub fn Filters.named_machines(self) -> List<Int> {
-  if @machine is some(id) { @without_machines + [id] } else { @without_machines }
+  @machine is none
+    and @without_machines.is_empty()
+    and @without.is_empty()
+    and @without_retired_as_of is none
 }
 
 // Adds a combination to `without`, with the lowest G that's free.

@@ -10,6 +10,7 @@ import ./access { Identity, Maintainer, Role }
 import ./filters { Filters }
 import ./queries { WantedFilters, WantedRuns, WantedSettings }
 import ./reads
+import ./retirements
 import ./runs { MachineNames, Outcome, Run, Settings }
 import ./window { Window }
 
@@ -27,67 +28,20 @@ fn list_tests(maintainer: Maintainer, paging: Paging) -> Page<ListedTest> {
   db.page<ListedTest>(access.tests(maintainer), "name", paging.page())
 }
 
-pub fn find_window(maintainer: Maintainer, wanted: WantedRuns, take filters: Filters) -> Window {
+pub fn find_window(maintainer: Maintainer, wanted: WantedRuns, asked: WantedFilters) -> Window {
+  // These are read first, so that a malformed one gets its 400 before anything gets a 404.
+  without = asked.combinations()
   test =
     error.found(db.one<Test>("select * from {access.tests(maintainer)} where name = {wanted.test}"))
-  check_machines(maintainer, filters.named_machines())
+  check_machines(maintainer, asked.named_machines())
+
+  var filters = Filters { machine: asked.machine, without_machines: asked.without_machine, without }
+  if asked.drops_retired() {
+    filters.without_retired_as_of = retirements.committed_change(maintainer, asked.retired_as_of)
+  }
+
   through = min(wanted.through else test.run_count, test.run_count)
-  if filters.without_retired_as_of is some(change) {
-    filters.without_retired_as_of = min(change, latest_retirement_change(maintainer))
-  }
-
   Window { test_id: test.id, test: test.name, from: wanted.from, through, filters }
-}
-
-// This is 0 before the first.
-fn latest_retirement_change(maintainer: Maintainer) -> Int {
-  changes = access.retirement_changes(maintainer)
-  row.required(db.one<Int>("select coalesce(max(number), 0) from {changes}"))
-}
-
-data Change is Row { machine_id: Int, number: Int, was_retired: Bool }
-
-// Reading this many takes about as long as looking up the next change of 20,000 machines.
-const max_changes_to_read = 100_000
-
-// Some of the changes that came after this one, including each machine's first.
-//
-// A lookup for each machine suits any length of history. But Postgres may keep a plan that it made
-// while the table was nearly empty, which reads all of it each time. So a few are read in one pass.
-fn changes_after(maintainer: Maintainer, change: Int) -> sql.Rows<Change> {
-  changes = access.retirement_changes(maintainer)
-  if latest_retirement_change(maintainer) - change <= max_changes_to_read {
-    return "select * from {changes} where number > {change}"
-  }
-
-  // Only the index by machine has this order. With `machine_id = account.id` inside, so would the
-  // primary key, and Postgres reads through that if a few machines have most of the changes.
-  """
-    select next.* from {access.accounts(maintainer)}, lateral (
-      select * from {changes} where (machine_id, number) > (account.id, {change})
-      order by machine_id, number limit 1) next
-    where next.machine_id = account.id
-    """
-}
-
-data Retired is Row { id: Int }
-
-// The machines that were retired just after a change. A machine's next change says how it stood
-// until then, and if it has none it still stands that way.
-//
-// Postgres takes an array to be short, so it hashes these for a `not in`, however many there are.
-fn retired_as_of(maintainer: Maintainer, change: Int) -> sql.Rows<Retired> {
-  """
-    select unnest(array_agg(id)) as id from (
-      select distinct on (id) id, was_retired from (
-        select later.machine_id as id, later.number, later.was_retired
-        from {changes_after(maintainer, change)} later
-        union all
-        select id, null, true from {access.accounts(maintainer)}
-        where role = {Role.machine} and token_hash is null) standings
-      order by id, number nulls last) earliest
-    where was_retired
-    """
 }
 
 // A retired machine is still a machine.
@@ -114,8 +68,7 @@ fn kept_rows(maintainer: Maintainer, window: Window) -> sql.Rows<access.Runs> {
   }
 
   if filters.without_retired_as_of is some(change) {
-    retired = retired_as_of(maintainer, change)
-    rows = rows.where("machine_id not in (select retired.id from {retired} retired)")
+    rows = retirements.without_retired(maintainer, rows, change)
   }
 
   if not filters.without.is_empty() {
@@ -232,7 +185,7 @@ fn list_runs(
   paging: Paging,
 ) -> Page<ListedRun> {
   combination = json.AsText(settings.combination())
-  window = find_window(maintainer, wanted, filters.read())
+  window = find_window(maintainer, wanted, filters)
   through = end_of_page(maintainer, window, paging.page().after)
   var rows = kept_rows(maintainer, Window { ..window, through }).where("settings @> {combination}")
   if only.outcome is some(outcome) { rows = rows.where("outcome = {outcome}") }

@@ -29,7 +29,7 @@ fn filter_params(filters: Filters) -> List<Text> {
   if filters.machine is some(id) { params.push("machine={id}") }
   for id in filters.without_machines { params.push("without_machine={id}") }
   if filters.without_retired_as_of is some(change) {
-    params += ["without_retired=true", "retired_as_of={change}"]
+    params += ["without_retired=true", "retired_as_of={change.number}"]
   }
 
   for group, combination in filters.without {

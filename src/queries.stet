@@ -1,7 +1,7 @@
 // Reads the parts of a query string that several routes share. src/links.stet spells them.
 import error
 import server/http
-import ./filters { Filters, Group }
+import ./filters { Group }
 import ./runs { Name, Settings, TestName, Value }
 import ./search { max_combination_size }
 
@@ -63,25 +63,22 @@ pub data WantedFilters {
   without_machine: DroppedMachines = [],
   without: List<Text> = [],
   without_retired: TrueOrFalse = "false",
-  retired_as_of: ChangeNumber = Int.max_value(),  // Any that's past the latest change means now.
+  retired_as_of: ChangeNumber? = none,
 }
 
 // An empty `machine=` is refused, and isn't taken to mean every machine.
 pub WantedFilters is http.Query { null_is_none = false }
 
-pub fn WantedFilters.read(self) -> Filters {
-  Filters {
-    machine: @machine,
-    without_machines: @without_machine,
-    without: read_groups(@without),
-    without_retired_as_of: if @without_retired == "true" { @retired_as_of } else { none },
-  }
+pub fn WantedFilters.named_machines(self) -> List<Int> {
+  if @machine is some(id) { @without_machine + [id] } else { @without_machine }
 }
 
-// Reads values such as "1:compression=zstd".
-fn read_groups(values: [Text]) -> Map<Group, Settings> {
+pub fn WantedFilters.drops_retired(self) -> Bool { @without_retired == "true" }
+
+// Reads `without`, whose values are like "1:compression=zstd".
+pub fn WantedFilters.combinations(self) -> Map<Group, Settings> {
   var pairs_of = Map<Group, List<Text>>()
-  for value in values {
+  for value in @without {
     (group, pair) =
       error.check_field("without", cut_group(value), "must be G:name=value, with G from 1 to 10")
     pairs_of.get_or_insert(group, []).push(pair)
