@@ -4,11 +4,12 @@ import server/http
 import ./access { Identity, Maintainer }
 import ./causes { Causes }
 import ./closest { ClosePass }
-import ./history
+import ./loading
 import ./queries { WantedFilters, WantedRuns, WantedSettings }
 import ./ranking { Limit }
 import ./reads
 import ./report { Report }
+import ./selection { find_window }
 
 pub fn add_routes(edit router: http.Router<Identity>) {
   // These hold a whole window of runs in memory, and the hardest take close to the usual 30 s.
@@ -28,9 +29,9 @@ fn explain(
   filters: WantedFilters,
   most: WantedLimit,
 ) -> Report {
-  window = history.find_window(maintainer, wanted, filters)
-  runs = history.load(maintainer, window)
-  names = history.names_of_failing(maintainer, runs)
+  window = find_window(maintainer, wanted, filters)
+  runs = loading.load(maintainer, window)
+  names = loading.names_of_failing(maintainer, runs)
   request.compute(() => report.report_on(window, runs, names, most.limit))
 }
 
@@ -45,7 +46,7 @@ fn list_closest(
   most: WantedLimit,
 ) -> ClosestPasses {
   combination = settings.combination()
-  runs = history.load(maintainer, history.find_window(maintainer, wanted, filters))
+  runs = loading.load(maintainer, find_window(maintainer, wanted, filters))
   ClosestPasses {
     passes: request.compute(() => closest.closest_passes(runs, combination, most.limit)),
   }
@@ -62,8 +63,8 @@ fn list_causes(
   filters: WantedFilters,
   least: WantedFailures,
 ) -> Causes {
-  window = history.find_window(maintainer, wanted, filters)
-  runs = history.load(maintainer, window)
-  names = history.names_of_failing(maintainer, runs)
+  window = find_window(maintainer, wanted, filters)
+  runs = loading.load(maintainer, window)
+  names = loading.names_of_failing(maintainer, runs)
   causes.find_causes(request, window, runs, names, least.min_failures)
 }
