@@ -8,8 +8,8 @@ import ./access { Identity, Maintainer }
 import ./queries { WantedFilters, WantedRuns, WantedSettings }
 import ./reads
 import ./runs { Outcome, Settings }
-import ./selection { find_window, kept_rows, rows_in_range }
-import ./window { Window }
+import ./selection { find_window, kept_rows }
+import ./stretches
 
 pub fn add_routes(edit router: http.Router<Identity>) {
   reads.add(edit router, "GET /tests", list_tests)
@@ -45,30 +45,9 @@ fn list_runs(
 ) -> Page<ListedRun> {
   combination = json.AsText(settings.combination())
   window = find_window(maintainer, wanted, filters)
-  through = end_of_page(maintainer, window, paging.page().after)
-  var rows = kept_rows(maintainer, Window { ..window, through }).where("settings @> {combination}")
-  if only.outcome is some(outcome) { rows = rows.where("outcome = {outcome}") }
-  var page = db.page<ListedRun>(rows, "number", paging.page())
-  if page.next is none and through < window.through { page.next = cursor_after(through) }
-  page
-}
-
-// A page looks at no more runs than this, however few it lists. The largest take about 6 s.
-const max_runs_per_page = 100_000
-
-data Numbered is Row { number: Int }
-
-// The number of the last run that a page may look at.
-fn end_of_page(maintainer: Maintainer, window: Window, after: Text?) -> Int {
-  if window.range_size() <= max_runs_per_page { return window.through }
-  rows = rows_in_range(maintainer, window)
-  [first] = db.page<Numbered>(rows, "number", db.PageRequest { after, limit: 1 }).items
-    else return window.through
-  first.number + min(window.through - first.number, max_runs_per_page - 1)
-}
-
-// The `next` of a page that ends at this number. Only `db.page` can spell one.
-fn cursor_after(number: Int) -> Text? {
-  two: sql.Rows<Numbered> = "select number from generate_series({number}, {number + 1}) number"
-  db.page<Numbered>(two, "number", db.PageRequest { limit: 1 }).next
+  stretches.page<ListedRun>(maintainer, window, paging.page(), stretch => {
+    var rows = kept_rows(maintainer, stretch).where("settings @> {combination}")
+    if only.outcome is some(outcome) { rows = rows.where("outcome = {outcome}") }
+    rows
+  })
 }
