@@ -1,25 +1,24 @@
 // Finds a test's causes one at a time, by setting aside the runs that each one selects. As in a
 // report, the search only proposes them, and their counts are worked out from the runs themselves.
+import format { Flat }
 import json { Json }
 import server/http
 import ./filters { max_groups }
 import ./links
 import ./ranking { Counts }
-import ./report { Count, TopMachine, count_of }
+import ./report { Count, Explanation, count_of }
 import ./runs { MachineNames, Outcome, Run, Settings, count_matching, is_within, selected_count }
 import ./search
 import ./window { Window }
 
-// The first explanation of the runs that earlier causes left.
+// The first explanation of the runs that earlier causes left. In JSON its fields are the cause's
+// own.
 pub data Cause is Json {
-  settings: Settings,
-  separation: F64,
-  failures: Count,
-  passes: Count,
-  top_machine: TopMachine,
-  closest_passes: Text,
+  first: Flat<Explanation>,
   explanations: Text,  // A link to the report on those runs, which has its rivals.
 }
+
+pub fn Cause.explanation(self) -> read Explanation { @first.value }
 
 pub data Unexplained is Json { failures: Count, passes: Count }
 
@@ -36,16 +35,18 @@ pub data Causes is Json {
 // The runs that none of these causes selects.
 spec fn left_by(causes: [Cause], runs: [Run]) -> [Run] {
   last = causes.last() else return runs
-  left_by(causes[..causes.size - 1], runs).filter(run => not is_within(last.settings, run.settings))
+  left_by(causes[..causes.size - 1], runs)
+    .filter(run => not is_within(last.explanation().settings, run.settings))
 }
 
 spec fn total(runs: [Run], outcome: Outcome) -> Int { runs.count(run => run.outcome == outcome) }
 
 spec fn Cause.describes(self, runs: [Run]) -> Bool {
   opaque
-  @failures.count == selected_count(runs, :fail, @settings)
-    and @passes.count == selected_count(runs, :pass, @settings)
-    and @top_machine.is_top_for(@settings, runs)
+  shown = @explanation()
+  shown.failures.count == selected_count(runs, :fail, shown.settings)
+    and shown.passes.count == selected_count(runs, :pass, shown.settings)
+    and shown.top_machine.is_top_for(shown.settings, runs)
 }
 
 // `runs` are those in `window`. Each search is computed by itself, since `compute` could only set
@@ -61,7 +62,7 @@ pub fn find_causes(
   claim if succeeds {
     every at, cause in result.causes {
       cause.describes(left_by(result.causes[..at], old runs))
-        and cause.failures.count >= min_failures
+        and cause.explanation().failures.count >= min_failures
     }
   }
 
@@ -74,13 +75,15 @@ pub fn find_causes(
   claim if succeeds {
     result.failures.count == total(old runs, :fail)
       and result.failures.count
-        == result.causes.sum(cause => cause.failures.count) + result.unexplained.failures.count
+        == result.causes.sum(cause => cause.explanation().failures.count)
+          + result.unexplained.failures.count
   }
 
   claim if succeeds {
     result.passes.count == total(old runs, :pass)
       and result.passes.count
-        == result.causes.sum(cause => cause.passes.count) + result.unexplained.passes.count
+        == result.causes.sum(cause => cause.explanation().passes.count)
+          + result.unexplained.passes.count
   }
 
   // The links have no more combinations than a request may.
@@ -97,22 +100,26 @@ pub fn find_causes(
     invariant narrowed.filters.without.size == window.filters.without.size + causes.size
     invariant causes.is_empty() or narrowed.filters.without.size <= 10
     invariant every at, found in causes {
-      found.describes(left_by(causes[..at], old runs)) and found.failures.count >= min_failures
+      found.describes(left_by(causes[..at], old runs))
+        and found.explanation().failures.count >= min_failures
     }
 
-    invariant failures.count == causes.sum(found => found.failures.count) + total(left, :fail)
-    invariant passes.count == causes.sum(found => found.passes.count) + total(left, :pass)
+    invariant failures.count
+      == causes.sum(found => found.explanation().failures.count) + total(left, :fail)
+    invariant passes.count
+      == causes.sum(found => found.explanation().passes.count) + total(left, :pass)
 
     [best] = request.compute(() => search.best_combinations(left, 1)) else break
     cause = describe(narrowed, left, names, best)
-    if cause.failures.count < min_failures { break }
+    shown = cause.explanation()
+    if shown.failures.count < min_failures { break }
 
-    prove cause.failures.count == selected_count(left, :fail, cause.settings)
-    prove cause.passes.count == selected_count(left, :pass, cause.settings)
+    prove shown.failures.count == selected_count(left, :fail, shown.settings)
+    prove shown.passes.count == selected_count(left, :pass, shown.settings)
     proof one_more_cause(causes, cause, old runs)
-    proof counts_split(left, cause.settings)
-    left.retain(run => not run.matches(cause.settings))
-    narrowed.filters.set_aside(cause.settings)
+    proof counts_split(left, shown.settings)
+    left.retain(run => not run.matches(shown.settings))
+    narrowed.filters.set_aside(shown.settings)
     causes.push(cause)
   }
 
@@ -138,14 +145,8 @@ fn describe(window: Window, runs: [Run], names: MachineNames, best: Settings) ->
     passes: count_matching(runs, :pass, Settings()),
   }
 
-  first = report.explain(window, runs, names, totals, best, best)
   Cause {
-    settings: first.settings,
-    separation: first.separation,
-    failures: first.failures,
-    passes: first.passes,
-    top_machine: first.top_machine,
-    closest_passes: first.closest_passes,
+    first: Flat(report.explain(window, runs, names, totals, best)),
     explanations: links.to_explanations(window),
   }
 }
@@ -154,7 +155,7 @@ proof fn one_more_cause(causes: [Cause], next: Cause, runs: [Run]) {
   claim every at in 0..=causes.size { identical((causes + [next])[..at], causes[..at]) }
   claim identical(
     left_by(causes + [next], runs),
-    left_by(causes, runs).filter(run => not is_within(next.settings, run.settings)),
+    left_by(causes, runs).filter(run => not is_within(next.explanation().settings, run.settings)),
   )
 }
 

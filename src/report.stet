@@ -23,7 +23,9 @@ pub data Explanation is Json {
   passes: Count,
   top_machine: TopMachine,
   closest_passes: Text,
-  experiments: Text?,  // A link to the machines that could tell this one from the best.
+
+  // A link to the machines that could tell this one from the best, which has none itself.
+  experiments: Text? = none,
 }
 
 pub data Report is Json {
@@ -104,7 +106,11 @@ pub fn report_on(window: Window, runs: [Run], names: MachineNames, limit: Limit)
   passes = count_of(window, runs, :pass, Settings())
   totals = Counts { failures: failures.count, passes: passes.count }
   best = search.best_combinations(runs, limit)
-  explanations = best.map(found => explain(window, runs, names, totals, found, best[0]))
+  explanations = best.map(found => Explanation {
+    ..explain(window, runs, names, totals, found),
+    experiments: if found == best[0] { none } else { links.to_experiments(best[0], found) },
+  })
+
   Report {
     test: window.test,
     from: window.from,
@@ -115,13 +121,13 @@ pub fn report_on(window: Window, runs: [Run], names: MachineNames, limit: Limit)
   }
 }
 
+// Describes a combination by itself, so with no link to experiments.
 pub fn explain(
   window: Window,
   runs: [Run],
   names: MachineNames,
   totals: Counts,
   combination: Settings,
-  best: Settings,
 ) -> Explanation {
   claim identical(result.settings, combination)
   claim counts_exactly(result.failures, runs, :fail, combination)
@@ -142,21 +148,13 @@ pub fn explain(
     failures: linked(count, window.on_machine(id), :fail, combination),
   }
 
-  closest_passes = links.to_closest_passes(window, combination)
-  experiments: Text? = if combination == best {
-    none
-  } else {
-    links.to_experiments(best, combination)
-  }
-
   Explanation {
     settings: combination,
     separation,
     failures,
     passes,
     top_machine,
-    closest_passes,
-    experiments,
+    closest_passes: links.to_closest_passes(window, combination),
   }
 }
 

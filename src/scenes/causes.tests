@@ -25,10 +25,10 @@ test "a second cause is worked out on the runs that the first one leaves" {
     ]
     expect unexplained(found) == ([12], [7, 8, 9, 10])
 
-    second = found.causes[1]
+    second = found.causes[1].explanation()
     expect top_of(second.top_machine) == (2, "a", [1, 3])
     expect closest_at(second.closest_passes) == [(11, 4), (10, 4), (8, 4), (7, 4), (9, 4)]
-    rivals = report_at(second.explanations)
+    rivals = report_at(found.causes[1].explanations)
     expect counted(rivals.failures) == [1, 3, 4, 12]
     expect rivals.explanations[0].settings == second.settings
   })

@@ -118,16 +118,15 @@ test "each cause is the first explanation of what's left, and no run is counted 
     var left = copy kept
     var room = 10 - [7, 1, 3].count(group => query.contains("without={group}:"))
     for cause in found.causes {
-      expect [cause.settings] == search.best_combinations(left, 1)[..]
-      expect room > 0 and cause.failures.count >= min_failures
+      shown = cause.explanation()
+      expect [shown.settings] == search.best_combinations(left, 1)[..]
+      expect room > 0 and shown.failures.count >= min_failures
 
       first = report_at(cause.explanations).explanations[0]
       expect_to_describe(first, left)
-      expect (cause.settings, cause.separation, cause.failures, cause.passes)
-        == (first.settings, first.separation, first.failures, first.passes)
-      expect (cause.top_machine, cause.closest_passes) == (first.top_machine, first.closest_passes)
+      expect shown == first
 
-      left.retain(run => not selects(cause.settings, run))
+      left.retain(run => not selects(shown.settings, run))
       room -= 1
     }
 

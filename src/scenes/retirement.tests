@@ -11,8 +11,8 @@ import ../samples { settings_of }
 import ./helpers/calls { admin, give_token, register, revoke_token, submit, submit_all }
 import ./helpers/fixtures { change_tokens, submit_mixed_causes, submit_partly_recorded }
 import ./helpers/replies {
-  SavedLinks, causes_at, closest_at, counted, expect_same_answers, listed, outline, report_at,
-  save_links, top_of, unexplained,
+  SavedLinks, causes_at, closest_at, counted, expect_same_answers, explanations_in, listed, outline,
+  report_at, save_links, top_of, unexplained,
 }
 import ./helpers/routes { explanations, filtered_routes }
 
@@ -96,7 +96,8 @@ test "a report, the causes and the closest passes leave out a retired machine" {
       (settings_of("block_size=1024 compression=zstd"), 7.0 / 15.0, [1, 3], [11]),
       (settings_of("block_size=4096 compression=none"), 3.0 / 4.0, [12], [9]),
     ]
-    expect found.causes.map(it => top_of(it.top_machine)) == [(2, "a", [1, 3]), (4, "c", [12])]
+    expect explanations_in(found).map(it => top_of(it.top_machine))
+      == [(2, "a", [1, 3]), (4, "c", [12])]
     expect unexplained(found) == ([], [7, 8, 10])
 
     expect closest_at("/closest-passes?{in_service}")

@@ -3,7 +3,7 @@ import json
 import server/test_db
 import ../../causes { Causes }
 import ../../closest { ClosePass }
-import ../../report { Count, Report, TopMachine }
+import ../../report { Count, Explanation, Report, TopMachine }
 import ../../runs { Settings }
 import ./calls { admin }
 import ./routes { filtered_routes }
@@ -45,9 +45,14 @@ pub fn closest_at(link: Str) -> List<(Int, Int)> {
 
 pub fn causes_at(link: Str) -> Causes { json.decode<Causes>(admin().get(link).body) }
 
+pub fn explanations_in(found: Causes) -> List<Explanation> {
+  found.causes.map(cause => cause.explanation())
+}
+
 // Each cause's settings, separation, failures and passes.
 pub fn outline(found: Causes) -> List<(Settings, F64, List<Int>, List<Int>)> {
-  found.causes.map(it => (it.settings, it.separation, counted(it.failures), counted(it.passes)))
+  explanations_in(found)
+    .map(it => (it.settings, it.separation, counted(it.failures), counted(it.passes)))
 }
 
 pub fn unexplained(found: Causes) -> (List<Int>, List<Int>) {
@@ -56,7 +61,7 @@ pub fn unexplained(found: Causes) -> (List<Int>, List<Int>) {
 
 pub fn expect_each_run_to_be_counted_once(found: Causes) {
   var failures = counted(found.unexplained.failures), passes = counted(found.unexplained.passes)
-  for cause in found.causes {
+  for cause in explanations_in(found) {
     failures += counted(cause.failures)
     passes += counted(cause.passes)
   }
