@@ -33,6 +33,8 @@ pub fn load(maintainer: Maintainer, window: Window) -> List<Run> {
 
 // A gap shows in the runs themselves.
 fn load_whole_range(maintainer: Maintainer, window: Window) -> List<Run> {
+  claim if succeeds { fills(result, window) }
+
   runs = read_kept(maintainer, window)
   if not fills(runs, window) { fail gap_error() }
   runs
