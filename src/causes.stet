@@ -7,7 +7,9 @@ import ./filters { max_groups }
 import ./links
 import ./ranking { Counts }
 import ./report { Count, Explanation, count_of }
-import ./runs { MachineNames, Outcome, Run, Settings, count_matching, is_within, selected_count }
+import ./runs {
+  MachineNames, Outcome, Run, Settings, count_matching, is_within, outcome_count, selected_count,
+}
 import ./search
 import ./window { Window }
 
@@ -39,8 +41,6 @@ spec fn left_by(causes: [Cause], runs: [Run]) -> [Run] {
     .filter(run => not is_within(last.explanation().settings, run.settings))
 }
 
-spec fn total(runs: [Run], outcome: Outcome) -> Int { runs.count(run => run.outcome == outcome) }
-
 spec fn Cause.describes(self, runs: [Run]) -> Bool {
   opaque
   shown = @explanation()
@@ -67,20 +67,20 @@ pub fn find_causes(
   }
 
   claim if succeeds {
-    result.unexplained.failures.count == total(left_by(result.causes, old runs), :fail)
-      and result.unexplained.passes.count == total(left_by(result.causes, old runs), :pass)
+    result.unexplained.failures.count == outcome_count(left_by(result.causes, old runs), :fail)
+      and result.unexplained.passes.count == outcome_count(left_by(result.causes, old runs), :pass)
   }
 
   // No run is counted twice, or lost.
   claim if succeeds {
-    result.failures.count == total(old runs, :fail)
+    result.failures.count == outcome_count(old runs, :fail)
       and result.failures.count
         == result.causes.sum(cause => cause.explanation().failures.count)
           + result.unexplained.failures.count
   }
 
   claim if succeeds {
-    result.passes.count == total(old runs, :pass)
+    result.passes.count == outcome_count(old runs, :pass)
       and result.passes.count
         == result.causes.sum(cause => cause.explanation().passes.count)
           + result.unexplained.passes.count
@@ -105,9 +105,9 @@ pub fn find_causes(
     }
 
     invariant failures.count
-      == causes.sum(found => found.explanation().failures.count) + total(left, :fail)
+      == causes.sum(found => found.explanation().failures.count) + outcome_count(left, :fail)
     invariant passes.count
-      == causes.sum(found => found.explanation().passes.count) + total(left, :pass)
+      == causes.sum(found => found.explanation().passes.count) + outcome_count(left, :pass)
 
     [best] = request.compute(() => search.best_combinations(left, 1)) else break
     cause = describe(narrowed, left, names, best)
@@ -161,9 +161,9 @@ proof fn one_more_cause(causes: [Cause], next: Cause, runs: [Run]) {
 
 proof fn counts_split(runs: [Run], combination: Settings) {
   claim every outcome: Outcome {
-    total(runs, outcome)
+    outcome_count(runs, outcome)
       == selected_count(runs, outcome, combination)
-        + total(runs.filter(run => not is_within(combination, run.settings)), outcome)
+        + outcome_count(runs.filter(run => not is_within(combination, run.settings)), outcome)
   }
 
   if runs.size > 0 { counts_split(runs[..runs.size - 1], combination) }

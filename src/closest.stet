@@ -245,14 +245,16 @@ fn count_shared(failure: Settings, pass: Settings) -> Int {
 }
 
 fn differences(failure: Settings, pass: Settings) -> Map<Name, Difference> {
-  // A setting that only one of them recorded is a difference too.
-  claim every name: Name { result.has(name) == (failure.get(name) != pass.get(name)) }
-  claim every name, shown in result {
-    shown.failure == failure.get(name) and shown.pass == pass.get(name)
-  }
+  claim are_differences(result, failure, pass)
 
   var found = Map<Name, Difference>()
-  for name in failure.keys() + pass.keys() {
+  names = failure.keys() + pass.keys()
+  prove every name: Name { names.has(name) == (failure.has(name) or pass.has(name)) }
+  for at, name in names {
+    invariant every other: Name {
+      found.has(other) == (names[..at].has(other) and failure.get(other) != pass.get(other))
+    }
+
     if failure.get(name) != pass.get(name) {
       found[name] = Difference { failure: failure.get(name), pass: pass.get(name) }
     }

@@ -9,13 +9,14 @@ import ./runs { MachineNames, Outcome, Run, Settings }
 import ./selection { kept_rows, rows_in_range }
 import ./window { Window }
 
+spec fn is_whole_range(runs: [Run], window: Window) -> Bool {
+  runs.size == max(window.through - window.from + 1, 0)
+    and every at, run in runs { run.number == window.from + at }
+}
+
 // Returns all of the window's runs, with the oldest first.
 pub fn load(maintainer: Maintainer, window: Window) -> List<Run> {
-  claim if succeeds and window.filters.is_empty() {
-    result.size == max(window.through - window.from + 1, 0)
-      and every at, run in result { run.number == window.from + at }
-  }
-
+  claim if succeeds and window.filters.is_empty() { is_whole_range(result, window) }
   claim if succeeds and not window.filters.is_empty() {
     any count_in_range(_, _) returned stored { stored == max(window.through - window.from + 1, 0) }
   }
@@ -33,7 +34,7 @@ pub fn load(maintainer: Maintainer, window: Window) -> List<Run> {
 
 // A gap shows in the runs themselves.
 fn load_whole_range(maintainer: Maintainer, window: Window) -> List<Run> {
-  claim if succeeds { fills(result, window) }
+  claim if succeeds { is_whole_range(result, window) }
 
   runs = read_kept(maintainer, window)
   if not fills(runs, window) { fail gap_error() }

@@ -5,7 +5,7 @@ import ./links
 import ./ranking { Counts, Limit }
 import ./runs {
   MachineNames, Outcome, Run, Settings, count_matching, has_no_simpler_form, is_same, is_within,
-  selected_count,
+  outcome_count, selected_count,
 }
 import ./search { is_as_good, is_shown_or_outranked, is_worth_showing }
 import ./window { Window }
@@ -37,10 +37,6 @@ pub data Report is Json {
   explanations: List<Explanation>,
 }
 
-spec fn counts_exactly(shown: Count, runs: [Run], outcome: Outcome, combination: Settings) -> Bool {
-  shown.count == runs.count(run => run.outcome == outcome and is_within(combination, run.settings))
-}
-
 spec fn failures_on(machine_id: Int, runs: [Run], combination: Settings) -> Int {
   runs.count(run => {
     run.outcome is :fail and is_within(combination, run.settings) and run.machine_id == machine_id
@@ -64,11 +60,11 @@ spec fn Explanation.has_separation(self, all_failures: Int, all_passes: Int) -> 
 
 // `runs` are those in `window`.
 pub fn report_on(window: Window, runs: [Run], names: MachineNames, limit: Limit) -> Report {
-  claim result.failures.count == runs.count(run => run.outcome is :fail)
-  claim result.passes.count == runs.count(run => run.outcome is :pass)
+  claim result.failures.count == outcome_count(runs, :fail)
+  claim result.passes.count == outcome_count(runs, :pass)
   claim every shown in result.explanations {
-    counts_exactly(shown.failures, runs, :fail, shown.settings)
-      and counts_exactly(shown.passes, runs, :pass, shown.settings)
+    shown.failures.count == selected_count(runs, :fail, shown.settings)
+      and shown.passes.count == selected_count(runs, :pass, shown.settings)
   }
 
   claim every shown in result.explanations { has_no_simpler_form(shown.settings, runs) }
@@ -130,8 +126,8 @@ pub fn explain(
   combination: Settings,
 ) -> Explanation {
   claim identical(result.settings, combination)
-  claim counts_exactly(result.failures, runs, :fail, combination)
-  claim counts_exactly(result.passes, runs, :pass, combination)
+  claim result.failures.count == selected_count(runs, :fail, combination)
+  claim result.passes.count == selected_count(runs, :pass, combination)
   claim result.has_separation(totals.failures, totals.passes)
   claim result.top_machine.is_top_for(combination, runs)
 

@@ -48,6 +48,10 @@ pub fn Run.matches(self, combination: Settings) -> Bool {
   combination.all((name, value) => @settings.get(name) == value)
 }
 
+pub spec fn outcome_count(runs: [Run], outcome: Outcome) -> Int {
+  runs.count(run => run.outcome == outcome)
+}
+
 pub spec fn selected_count(runs: [Run], outcome: Outcome, combination: Settings) -> Int {
   runs.count(run => run.outcome == outcome and is_within(combination, run.settings))
 }

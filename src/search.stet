@@ -9,7 +9,8 @@ part proofs/search
 
 import ./ranking { Candidate, Counts, Limit, Ranking, SettingId }
 import ./runs {
-  Name, Outcome, Run, Settings, Value, has_no_simpler_form, is_same, is_within, selected_count,
+  Name, Outcome, Run, Settings, Value, has_no_simpler_form, is_same, is_within, outcome_count,
+  selected_count,
 }
 
 pub const max_combination_size = 3
@@ -19,8 +20,8 @@ pub spec fn lead_of(combination: Settings, runs: [Run]) -> Int {
   ranking.lead(
     selected_count(runs, :fail, combination),
     selected_count(runs, :pass, combination),
-    runs.count(run => run.outcome is :fail),
-    runs.count(run => run.outcome is :pass),
+    outcome_count(runs, :fail),
+    outcome_count(runs, :pass),
   )
 }
 

@@ -35,15 +35,7 @@ pub spec fn is_right_plan(
 // Returns the settings for a run that matches one explanation and rules out the other, or none if
 // the machine can't try any such run.
 pub fn plan(capabilities: Capabilities, matched: Settings, other: Settings) -> Settings? {
-  claim if result is some(run) {
-    can_try(capabilities, run) and tells_apart(run, matched, other)
-  }
-
-  claim if result is none {
-    every run: Settings {
-      not (can_try(capabilities, run) and tells_apart(run, matched, other))
-    }
-  }
+  claim is_right_plan(result, capabilities, matched, other)
 
   if not matched.all((name, value) => offers(capabilities, name, value)) { return none }
   if other.any((name, value) => matched.has(name) and matched.get(name) != value) { return matched }

@@ -149,8 +149,7 @@ spec fn with_outcome(runs: [Run], outcome: Outcome) -> [Run] {
 }
 
 spec fn are_totals_of(totals: Counts, runs: [Run]) -> Bool {
-  totals.failures == runs.count(run => run.outcome is :fail)
-    and totals.passes == runs.count(run => run.outcome is :pass)
+  totals.failures == outcome_count(runs, :fail) and totals.passes == outcome_count(runs, :pass)
 }
 
 // No two of these settings have the same name.
