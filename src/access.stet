@@ -12,7 +12,7 @@ import server/rate
 import server/tables
 import server/verbs
 
-// ## Callers
+// ## Signing in
 
 // In order of rank, since the library knows a role by its number.
 pub type Role = machine | maintainer
@@ -60,6 +60,25 @@ fn find_owner(hash: [u8; 32]) -> auth.LookupResult<Identity> {
   :found(Identity { account_id: owner.id, token_hash: hash }, Int(owner.role))
 }
 
+// Any maintainer who has signed in. That's enough to read. To write, they have to be a `Manager`.
+pub type Maintainer = Staff<Identity>
+
+// ## The second look at a token
+// `sign_in` finds a token when a request's headers arrive, and it may be revoked or replaced before
+// the body does. So a write looks again and holds the token, and a read with a body just looks.
+
+// `find` runs the lookup, in a transaction or by itself.
+fn confirm_token(
+  caller: SignedIn<Identity>,
+  find: fn(sql.Statement<Int>) -> Int? fails error.Error,
+) {
+  hash = caller.id.token_hash else return
+  own = Accounts.readable(caller.owner())
+  if find("select id from {own} where token_hash = {hash}") is none {
+    fail error.new(401, "That token has been revoked or replaced.")
+  }
+}
+
 // An account's own writes, and changes to its token, take turns in the order that they ask.
 //
 // It isn't a lock on the row, since the library may also call `admit` in a read-only transaction.
@@ -67,27 +86,29 @@ fn lock_account(edit tx: Tx, id: Int) {
   _ = tx.one<Int>("select 1 from pg_advisory_xact_lock(hashtextextended('account', {id}))")
 }
 
-// A token may have been revoked or replaced since `sign_in` found it. This looks again, and keeps
-// that from happening until the commit.
+// Keeps the token from being revoked or replaced until the commit.
 fn hold_token(edit tx: Tx, caller: SignedIn<Identity>) {
-  hash = caller.id.token_hash else return
-  lock_account(edit tx, caller.id.account_id)
-  own = Accounts.readable(caller.owner())
-  if tx.one<Int>("select id from {own} where token_hash = {hash}") is none { fail token_ended() }
+  if caller.id.token_hash is not none { lock_account(edit tx, caller.id.account_id) }
+  confirm_token(caller, lookup => tx.one<Int>(lookup))
 }
 
-fn token_ended() -> error.Error { error.new(401, "That token has been revoked or replaced.") }
+// A maintainer whose read may still be arriving.
+pub type Arriving { maintainer: Maintainer, has_body: Bool }
 
-// A maintainer who only reads.
-pub type Maintainer = Staff<Identity>
+pub fn Arriving.new(take maintainer: Maintainer, request: http.Request) -> Arriving {
+  Arriving { maintainer, has_body: request.has_body() }
+}
 
-// Looks again as `hold_token` does, but holds nothing, since a read may finish once it has arrived.
-pub fn confirm_token(maintainer: Maintainer) {
-  hash = maintainer.id.token_hash else return
-  if db.one<Int>("select id from {accounts(maintainer)} where token_hash = {hash}") is none {
-    fail token_ended()
+// Call this once the whole request is in. It holds nothing, since the read may then finish.
+pub fn Arriving.confirm(self) -> read Maintainer {
+  if @has_body {
+    confirm_token(http.caller_of_staff(@maintainer), lookup => db.one<Int>(lookup))
   }
+
+  @maintainer
 }
+
+// ## Callers who write
 
 // A maintainer who writes, and whose token is held until that's done.
 pub check Manager { maintainer: Maintainer }

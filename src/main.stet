@@ -17,6 +17,8 @@ import ./history
 import ./submissions
 
 fn add_routes(edit router: http.Router<Identity>) {
+  // A repeated run is recognized by its own `key`. The library's `idempotency-key` header would
+  // need a table of replies to send again, and some of ours hold a token.
   router.ignore_idempotency_keys()
   accounts.add_routes(edit router)
   submissions.add_routes(edit router)

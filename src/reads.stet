@@ -1,5 +1,5 @@
-// A maintainer's reads. The library would answer one that has a misspelled filter, or whose token
-// ended while it was arriving. These routes refuse those.
+// Adds a maintainer's reads. The library's own `read` would answer one that has a misspelled
+// filter, or whose token ended while it was arriving. These routes refuse those.
 import error
 import serving
 import url
@@ -7,7 +7,7 @@ import server/http
 import server/marks
 import server/owned
 import server/verbs { Verbs }
-import ./access { Identity, Maintainer }
+import ./access { Arriving, Identity, Maintainer }
 
 // What a handler may do, which is no more than the library allows a `read`.
 type Reading = (serving.Traceless, serving.Reads, marks.DbReads)
@@ -20,40 +20,53 @@ pub fn add<Inputs: record of http.Input + Parameters, R: http.Reply>(
 ) {
   from handler
 
-  router.read(route, (reader: Reader<Inputs>, ..inputs) => {
-    // The token was looked up when the headers arrived, and a body can be held back after that.
-    if reader.had_body { access.confirm_token(reader.maintainer) }
-    handler(reader.maintainer, ..inputs)
-  })
+  router.read(
+    route,
+    (reader: Reader<Inputs>, ..inputs) => handler(reader.caller.confirm(), ..inputs),
+  )
 }
 
-// A maintainer whose parameters have been checked. That comes after a 401 or a 403, and before any
-// input is read.
-pub check Reader<Inputs> { maintainer: Maintainer, had_body: Bool }
+// The caller of a route with these inputs. The library calls `enter` after any 401 or 403, then
+// `admit`, and then reads the inputs and calls the handler.
+pub check Reader<Inputs> { caller: Arriving }
 
-pub data Arrival { request: http.Request }
+// This is how `admit` gets the request. It's only given a record, whose fields are read as a
+// handler's inputs are.
+pub data GivenRequest { request: http.Request }
 
 pub Reader<Inputs: record of http.Input + Parameters> is verbs.Caller<Identity> {
   checks = ["parameters"]
 
   fn enter(_by: Maintainer, request: http.Request) {
-    (_, query) = request.target().cut('?')
-    for param in url.parse_query(query else "") {
-      if not parameters_of<Inputs>.has(param.name) {
-        fail error.with_field(error.bad_request("isn't a parameter of this route"), param.name)
-      }
-    }
+    refuse_other_parameters(request, parameters_of<Inputs>)
   }
 
-  fn admit(take by: Maintainer, given: Arrival, edit _tx: verbs.NoDatabase) -> Reader<Inputs> {
-    Reader { maintainer: by, had_body: given.request.has_body() }
+  fn admit(take by: Maintainer, given: GivenRequest, edit _tx: verbs.NoDatabase) -> Reader<Inputs> {
+    Reader { caller: Arriving(by, given.request) }
   }
 }
+
+fn refuse_other_parameters(request: http.Request, known: [Text]) {
+  (_, query) = request.target().cut('?')
+  for param in url.parse_query(query else "") {
+    if not known.has(param.name) {
+      fail error.with_field(error.bad_request("isn't a parameter of this route"), param.name)
+    }
+  }
+}
+
+// ## Which parameters a route takes
+// The library reads each of a handler's inputs from the query by itself, and skips any name that
+// it doesn't know. So only all of them together can say that a name is unknown. The names are
+// gathered from their types, when the program is built, since a list that was kept by hand could
+// accept a parameter that nothing reads, or refuse a new one.
 
 // The query parameters that one of a handler's inputs reads. For a record, those are its fields.
 pub trait Parameters { const names: List<Text> }
 
 pub http.Request is Parameters { names = [] }
+
+// Its fields are private to the library.
 pub owned.Wanted<most> is Parameters { names = ["after", "limit"] }
 
 every record of Owned is Parameters {
