@@ -249,7 +249,6 @@ fn differences(failure: Settings, pass: Settings) -> Map<Name, Difference> {
 
   var found = Map<Name, Difference>()
   names = failure.keys() + pass.keys()
-  prove every name: Name { names.has(name) == (failure.has(name) or pass.has(name)) }
   for at, name in names {
     invariant every other: Name {
       found.has(other) == (names[..at].has(other) and failure.get(other) != pass.get(other))
